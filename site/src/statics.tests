@@ -1,0 +1,47 @@
+import ./frame { Joint }
+
+// A weight hangs from three bars: one straight up, 4 m long, and two of 5 m that lean either way.
+const hanger = Frame {
+  joints: [
+    Joint { at: Point {} },
+    Joint { at: Point { x: -3.0, y: 4.0 }, support: :pin },
+    Joint { at: Point { x: 0.0, y: 4.0 }, support: :pin },
+    Joint { at: Point { x: 3.0, y: 4.0 }, support: :pin },
+  ],
+  members: [
+    Member { name: "West", from: 0, to: 1 },
+    Member { name: "Middle", from: 2, to: 0 },
+    Member { name: "East", from: 0, to: 3 },
+  ],
+  deck_joints: 1,
+}
+
+fn forces(strengths: [Int], load: F64) -> List<F64> {
+  Solver(hanger, strengths).respond([load]).forces.map(force => force.round_to(2))
+}
+
+// The textbook's answer for the middle bar is P / (1 + 2 cos³ a), and here cos a is 0.8.
+test "three equal bars share a weight as the textbook says" {
+  expect forces([1000, 1000, 1000], 2024.0) == [640.0, 1000.0, 640.0]
+}
+
+test "a thinned bar hands some of its load to the others" {
+  expect forces([1000, 500, 1000], 1524.0) == [640.0, 500.0, 640.0]
+}
+
+test "a missing bar carries nothing if the frame can stand without it" {
+  expect forces([1000, 0, 1000], 800.0) == [500.0, 0.0, 500.0]
+}
+
+test "a missing bar still shows its force if the frame can't stand without it" {
+  expect forces([0, 0, 1000], 800.0)[1] > 100.0
+}
+
+test "a squeeze is negative" {
+  expect forces([1000, 0, 1000], -800.0) == [-500.0, 0.0, -500.0]
+}
+
+test "a bar at its limit stretches by one part in 1,400" {
+  moved = Solver(hanger, [1000, 1000, 1000]).respond([2024.0]).movements[0]
+  expect moved.x.is_near(0.0, 1.0e-9) and moved.y.is_near(-4.0 / 1400.0, 1.0e-9)
+}

@@ -1,0 +1,51 @@
+// Rolls a train over a frame, and finds the most that each member has to carry.
+//
+// A train's position is counted in steps of half a panel, which is the length of one vehicle. At
+// step 0, the middle of the engine is over the deck's western joint.
+import ./frame { Frame }
+import ./statics { Solver }
+import ./trains { Train }
+
+const kilonewtons_per_tonne = 9.81
+
+// The bridge's own weight, in kilonewtons at each joint of the deck.
+const dead_load = 120.0
+
+// The step at which the last vehicle reaches the eastern joint.
+pub fn last_step(frame: Frame, train: Train) -> Int {
+  2 * (frame.deck_joints - 1) + train.vehicles.size - 1
+}
+
+// A vehicle's weight goes to the joints on either side of it, and the nearer one gets more.
+pub fn train_loads(frame: Frame, train: Train, step: F64) -> List<F64> {
+  var loads = List.filled(frame.deck_joints, 0.0)
+  for place, tonnes in train.vehicles {
+    panels_along = (step - F64(place)) / 2.0
+    for joint in 0..loads.size {
+      share = max(0.0, 1.0 - (panels_along - F64(joint)).abs())
+      loads[joint] += share * F64(tonnes) * kilonewtons_per_tonne
+    }
+  }
+
+  loads
+}
+
+// Each member's force under the train and the bridge's own weight.
+pub fn forces_at(frame: Frame, solver: Solver, train: Train, step: F64) -> List<F64> {
+  solver.respond(train_loads(frame, train, step).map(load => load + dead_load)).forces
+}
+
+// The greatest pull or squeeze in each member while the train crosses, to the nearest kilonewton.
+// Forces change along straight lines between whole steps, so no peak lies between two of them.
+pub fn peak_forces(frame: Frame, strengths: [Int], train: Train) -> List<Int> {
+  solver = Solver(frame, strengths)
+  var peaks = List.filled(frame.members.size, 0)
+  for step in 0..=last_step(frame, train) {
+    for i, force in forces_at(frame, solver, train, F64(step)) {
+      rounded = force.abs().round().to_int() else panic("the frame's equations had no answer")
+      peaks[i] = max(peaks[i], rounded)
+    }
+  }
+
+  peaks
+}

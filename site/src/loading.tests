@@ -1,0 +1,38 @@
+import ./frame { Joint, Member, Point }
+
+// A king-post truss of two panels. A load P on its middle joint puts P in the post, 5P/6 in each
+// rafter and 2P/3 in the deck.
+const king_post = Frame {
+  joints: [
+    Joint { at: Point {}, support: :pin },
+    Joint { at: Point { x: 4.0 } },
+    Joint { at: Point { x: 8.0 }, support: :roller },
+    Joint { at: Point { x: 4.0, y: 3.0 } },
+  ],
+  members: [
+    Member { name: "West deck", from: 0, to: 1 },
+    Member { name: "East deck", from: 1, to: 2 },
+    Member { name: "West rafter", from: 0, to: 3 },
+    Member { name: "East rafter", from: 3, to: 2 },
+    Member { name: "Post", from: 1, to: 3 },
+  ],
+  deck_joints: 3,
+}
+
+const short_train = Train { service: :local, vehicles: [100, 40] }
+
+test "a vehicle's weight is shared by the joints on either side" {
+  loads = train_loads(king_post, short_train, 1.5).map(load => (load / 9.81).round())
+  expect loads == [25.0 + 30.0, 75.0 + 10.0, 0.0]
+}
+
+// With the engine on the middle joint, P is (100 + 40 / 2) * 9.81 + 120, or 1,297.2.
+test "the peaks are those worked out by hand" {
+  peaks = peak_forces(king_post, [2000; 5], short_train)
+  expect peaks == [865, 865, 1081, 1081, 1297]
+}
+
+test "a heavy vehicle counts even at the very end of a long train" {
+  train = Train { service: :coal, vehicles: [1, 1, 1, 1, 1, 1, 40, 100] }
+  expect peak_forces(king_post, [2000; 5], train)[4] == 1297
+}

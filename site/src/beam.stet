@@ -1,0 +1,97 @@
+// The condition of one beam. Only the functions here can change its steel or its surface.
+import ./crews { Crew, Job, Order }
+import ./surface { Surface }
+import ./weather { Weather }
+
+// Steel is counted in hundredths of a percent of a new beam's.
+pub const full_steel = 10_000
+pub type Steel = Int where 0 <= it <= full_steel
+
+// Riveters rig for the first hour. Then they cut the old beam out, and it's missing for the rest.
+pub const replacement_hours = 5
+
+pub type Beam { pub readonly steel: Steel, pub readonly surface: Surface, pub readonly job: Job? }
+
+pub fn Beam.new(steel: Steel, surface: Surface) -> Beam { Beam { steel, surface, job: none } }
+
+// What the beam can bear now, given what it could when it was new.
+pub fn Beam.strength(self, when_new: Int) -> Int { when_new * @steel / full_steel }
+
+pub fn Beam.is_being_replaced(self) -> Bool { @job is some(job) and job.order == :replace }
+
+pub fn Beam.is_cut_out(self) -> Bool {
+  @job is some(job) and job.order == :replace and job.hours_worked > 0
+}
+
+// Whether this order makes sense for a surface.
+pub fn suits(order: Order, surface: Surface) -> Bool {
+  match order {
+    :scrape | :prime | :paint => order.coat == surface.next_coat()
+    :all_coats => not surface.has_paint()
+    :replace => true
+  }
+}
+
+pub fn Beam.assign(edit self, crew: Crew, order: Order) { @job = Job { crew, order } }
+
+pub fn Beam.dismiss(edit self) { @job = none }
+
+pub fn spray(exposure: u8, weather: Weather) -> u16 { u16(exposure) * u16(weather.spray) }
+
+// Only a replacement brings steel back, and paint keeps what there is.
+pub spec fn keeps_steel_rules(before: Beam, after: Beam) -> Bool {
+  before.is_being_replaced()
+    or (if before.surface.has_paint() {
+      after.steel == before.steel
+    } else {
+      after.steel <= before.steel
+    })
+}
+
+// A beam gains one coat at a time, from a crew, and never on top of a wet one.
+pub spec fn keeps_coat_rules(before: Beam, after: Beam) -> Bool {
+  gained = after.surface.coats() - before.surface.coats()
+  gained <= 0 or (gained == 1 and before.job is not none and not before.surface.is_wet())
+}
+
+// The beam after an hour of weather, and of work if it has a crew.
+pub fn Beam.after_hour(self, exposure: u8, weather: Weather) -> Beam {
+  claim keeps_steel_rules(self, result)
+  claim keeps_coat_rules(self, result)
+
+  // Riveters leave only when the beam is as strong as new.
+  claim if @is_being_replaced() and not result.is_being_replaced() { result.steel == full_steel }
+
+  salt = spray(exposure, weather)
+  weathered = Beam {
+    steel: max(0, @steel - @surface.loss(salt)),
+    surface: @surface.weathered(salt, weather == :shower),
+    job: @job,
+  }
+
+  job = @job else return weathered
+  if job.order == :replace { return after_riveting(job) }
+
+  var worked = after_coating(weathered, @surface, job, weather)
+  if not suits(job.order, worked.surface) { worked.dismiss() }
+  worked
+}
+
+fn after_riveting(job: Job) -> Beam {
+  hours_worked = job.hours_worked + 1
+  if hours_worked >= replacement_hours { return Beam(full_steel, :mill_scale) }
+
+  Beam { steel: 0, surface: :mill_scale, job: Job { ..job, hours_worked } }
+}
+
+// Painters go by the surface that they `found` at the start of the hour. They can scrape in a
+// shower, but they wait for it to pass before they open a tin.
+fn after_coating(beam: Beam, found: Surface, job: Job, weather: Weather) -> Beam {
+  coat = found.next_coat() else return beam
+  if not suits(job.order, found) or (coat != :scrape and weather == :shower) { return beam }
+
+  hours_worked = job.hours_worked + 1
+  if hours_worked < coat.hours { return Beam { ..beam, job: Job { ..job, hours_worked } } }
+
+  Beam { ..beam, surface: found.coated(coat), job: Job { ..job, hours_worked: 0 } }
+}

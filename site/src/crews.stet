@@ -1,0 +1,24 @@
+// The crews, and what they can be told to do.
+import ./surface { Coat }
+
+pub type Trade = painters | riveters
+
+pub table Crew | boss: Str | trade: Trade {
+  morag        | "Morag"   | :painters
+  tam          | "Tam"     | :painters
+  ishbel       | "Ishbel"  | :riveters
+}
+
+// With `all_coats`, a crew stays until the paint is on, and stands idle while the primer dries.
+pub table Order | label: Str  | trade: Trade | coat: Coat? {
+  scrape        | "Scrape"    | :painters    | :scrape
+  prime         | "Prime"     | :painters    | :prime
+  paint         | "Paint"     | :painters    | :paint
+  all_coats     | "Whole job" | :painters    | none
+  replace       | "Replace"   | :riveters    | none
+}
+
+// `hours_worked` counts toward the coat or the replacement that's under way.
+pub data Job { crew: Crew, order: Order, hours_worked: Size = 0 }
+
+pub fn Crew.title(self) -> Text { "{@boss}'s {@trade.name}" }

@@ -38,8 +38,10 @@ pub fn forces_at(frame: Frame, solver: Solver, train: Train, step: F64) -> List<
 // The greatest pull or squeeze in each member while the train crosses, to the nearest kilonewton.
 // Forces change along straight lines between whole steps, so no peak lies between two of them.
 pub fn peak_forces(frame: Frame, strengths: [Int], train: Train) -> List<Int> {
+  claim result.size == strengths.size
+
   solver = Solver(frame, strengths)
-  var peaks = List.filled(frame.members.size, 0)
+  var peaks = List.filled(strengths.size, 0)
   for step in 0..=last_step(frame, train) {
     for i, force in forces_at(frame, solver, train, F64(step)) {
       rounded = force.abs().round().to_int() else panic("the frame's equations had no answer")

@@ -1,0 +1,175 @@
+// One bridge's life, an hour at a time: the trains, the signal, and the orders to the crews.
+import ./beam { Beam, full_steel, keeps_coat_rules, keeps_steel_rules, suits }
+import ./crews { Crew, Order, Trade }
+import ./design { Design, Seed }
+import ./loading
+import ./neglect
+import ./trains { Train }
+import ./weather
+
+// A train takes an hour to cross, and the next is due this long after it's over.
+pub const hours_between_trains = 2
+
+// The bridge closes when a train has been held for this long.
+pub const patience_hours = 12
+
+// A barge brings a spare beam each time this many more trains have crossed.
+pub const trains_per_spare = 8
+const first_spares = 2
+
+// What the next train is doing.
+pub type Line = due(hour: Int) | held(since: Int) | crossing | closed
+
+pub type Refusal = closed | occupied | out_of_order | no_crew | no_spare
+
+// For each beam, `strengths` has what it can bear now, and `forces` has the most that the next
+// train would ask of it. Both are in kilonewtons.
+pub type Game {
+  pub readonly design: Design,
+  pub readonly beams: List<Beam>,
+  pub readonly strengths: List<Int>,
+  pub readonly forces: List<Int>,
+  pub readonly hour: Int = 0,
+  pub readonly line: Line = :due(1),
+  pub readonly carried: Int = 0,
+  pub readonly spares: Int = first_spares,
+}
+  claim @beams.size == @strengths.size == @forces.size == @design.strengths.size
+  // No train is ever on a bridge that it would overload, and none is kept from a sound one.
+  claim if @line == :crossing {
+    every i, force in @forces { force <= @strengths[i] }
+  }
+  claim if @line is :held(_) | :closed {
+    any i, force in @forces { force > @strengths[i] }
+  }
+  // Those figures are always for the steel that's there now, and for the train that's next.
+  claim every i, beam in @beams {
+    @strengths[i] == @design.strengths[i] * beam.steel / full_steel
+  }
+  claim @forces == forces_of(@design, @strengths, @carried)
+  // No crew is in two places at once.
+  claim every i, one in @beams {
+    every j, other in @beams { i == j or one.crew() is none or one.crew() != other.crew() }
+  }
+  claim @spares >= 0
+
+fn strengths_of(design: Design, beams: [Beam]) -> List<Int> {
+  List.filled_by(beams.size, i => beams[i].strength(design.strengths[i]))
+}
+
+fn forces_of(design: Design, strengths: [Int], train_number: Int) -> List<Int> {
+  loading.peak_forces(design.frame, strengths, trains.numbered(design.seed, train_number))
+}
+
+pub fn Game.new(seed: Seed) -> Game {
+  design = Design(seed)
+  Game.of(design, neglect.first_beams(design))
+}
+
+// A game that starts with its beams in this condition.
+pub fn Game.of(design: Design, beams: [Beam]) -> Game {
+  require beams.size == design.strengths.size and beams.all(beam => beam.job is none)
+
+  strengths = strengths_of(design, beams)
+  Game { design, beams, strengths, forces: forces_of(design, strengths, 0) }
+}
+
+// The train that's due, held or crossing.
+pub fn Game.train(self) -> Train { trains.numbered(@design.seed, @carried) }
+
+pub fn Game.weather(self, hours_ahead: Int = 0) -> weather.Weather {
+  weather.at(@design.seed, @hour + hours_ahead)
+}
+
+// The position of the beam that a crew is on.
+pub fn Game.place_of(self, crew: Crew) -> Int? { @beams.find_where(beam => beam.crew() == crew) }
+
+fn Game.free_crew(self, trade: Trade) -> Crew? {
+  Crew.all.first_where(crew => crew.trade == trade and @place_of(crew) is none)
+}
+
+pub fn Game.refusal(self, at: Int, order: Order) -> Refusal? {
+  if @line == :closed { return :closed }
+  if @beams[at].job is not none { return :occupied }
+  if not suits(order, @beams[at].surface) { return :out_of_order }
+  if order == :replace and @spares == 0 { return :no_spare }
+  if @free_crew(order.trade) is none { return :no_crew }
+  none
+}
+
+spec fn is_same_metal(before: [Beam], after: [Beam]) -> Bool {
+  after.size == before.size and every i, beam in before {
+    after[i].steel == beam.steel and after[i].surface == beam.surface
+  }
+}
+
+// Sends a free crew to a beam, or fails with a Refusal.
+pub fn Game.send(edit self, at: Int, order: Order) {
+  claim if fails { identical(self, old self) }
+  claim is_same_metal(old @beams, @beams) and @carried == old @carried
+
+  if @refusal(at, order) is some(reason) { fail reason }
+  crew = @free_crew(order.trade) else fail Refusal.no_crew
+  @beams[at].assign(crew, order)
+  if order == :replace { @spares -= 1 }
+}
+
+// Riveters can't leave a gap in the bridge.
+pub fn Game.can_recall(self, at: Int) -> Bool {
+  @line != :closed and @beams[at].job is not none and not @beams[at].is_cut_out()
+}
+
+pub fn Game.recall(edit self, at: Int) {
+  claim is_same_metal(old @beams, @beams) and @carried == old @carried
+
+  if not @can_recall(at) { return }
+  if @beams[at].is_being_replaced() { @spares += 1 }
+  @beams[at].dismiss()
+}
+
+// Steel changes only on the hour, so a train finds the bridge as the signal judged it.
+pub fn Game.advance(edit self) {
+  claim @beams.size == old @beams.size
+  claim every i, before in old @beams { keeps_steel_rules(before, @beams[i]) }
+  claim every i, before in old @beams { keeps_coat_rules(before, @beams[i]) }
+  claim @carried == old @carried + (if old @line == :crossing { 1 } else { 0 })
+  claim if old @line == :closed { identical(self, old self) }
+  claim if @line == :closed and old @line != :closed {
+    old @line is :held(since) and @hour - since >= patience_hours
+  }
+
+  if @line == :closed { return }
+  if @line == :crossing {
+    @carried += 1
+    if @carried % trains_per_spare == 0 { @spares += 1 }
+  }
+
+  sky = weather.at(@design.seed, @hour)
+  @beams = List.filled_by(@beams.size, i => @beams[i].after_hour(@design.exposures[i], sky))
+  @strengths = strengths_of(@design, @beams)
+  @forces = forces_of(@design, @strengths, @carried)
+  @hour += 1
+  @line = next_line(@line, @hour, is_safe(@forces, @strengths))
+}
+
+pub fn is_safe(forces: [Int], strengths: [Int]) -> Bool {
+  require forces.size == strengths.size
+  claim result == every i, force in forces { force <= strengths[i] }
+
+  for i, force in forces {
+    if force > strengths[i] { return false }
+  }
+
+  true
+}
+
+fn next_line(line: Line, hour: Int, may_cross: Bool) -> Line {
+  match line {
+    :closed => :closed
+    :crossing => :due(hour + hours_between_trains)
+    :due(due_hour) if hour < due_hour => line
+    :due(_) | :held(_) if may_cross => :crossing
+    :due(_) => :held(hour)
+    :held(since) => if hour - since >= patience_hours { :closed } else { line }
+  }
+}

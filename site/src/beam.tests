@@ -33,7 +33,7 @@ test "the whole job keeps a crew for seven hours, and restores no steel" {
   // It spends two hours rusty, one bare, and four under primer.
   steel = 8000 - 2 * 20 - 10 - 4 * 5
   expect after(whole_job, 7) == Beam(steel, :wet_paint(2))
-  expect after(whole_job, 19) == Beam(steel, :painted(3800))
+  expect after(whole_job, 19) == Beam(steel, :painted(2800))
 }
 
 test "painters scrape in a shower, but wait to prime" {

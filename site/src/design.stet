@@ -127,10 +127,10 @@ fn add_pier(edit frame: Frame, under: Int) {
   frame.members.push(Member { name: "Strut {under + 1}", from: foot, to: under + 1 })
 }
 
-// Sizes each member so that the train uses about half its strength. Resizing the members moves the
-// forces, so that takes a few rounds.
+// Sizes each member so that the train uses from a fifth to three fifths of its strength. Resizing
+// the members moves the forces, so that takes a few rounds.
 fn size_members(frame: Frame, train: trains.Train, edit rng: random.Rng) -> List<Int> {
-  percents = frame.members.map(_ => 30 + rng.below(27))
+  percents = frame.members.map(_ => rng.between(18, 58))
   var strengths = List.filled(frame.members.size, least_strength)
   for _ in 0..4 {
     for i, peak in loading.peak_forces(frame, strengths, train) {

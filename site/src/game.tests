@@ -1,75 +1,59 @@
-fn Game.find(self, name: Str) -> Int {
-  @design.frame.members.find_where(member => member.name == name) else panic("no such beam")
-}
-
-fn Game.pass(edit self, hours: Int) {
-  for _ in 0..hours { @advance() }
-}
-
-// A bowstring bridge that's new and freshly painted, apart from one beam.
-fn sound_except(name: Str, beam: Beam) -> Game {
-  fresh = Game(1)
-  var beams = List.filled(fresh.beams.size, Beam(10_000, :painted(60_000)))
-  beams[fresh.find(name)] = beam
-  Game.of(fresh.design, beams)
-}
-
-fn sound() -> Game { sound_except("Top 1", Beam(10_000, :painted(60_000))) }
+import ./helpers { find, pass, sound, sound_except }
 
 test "a train crosses every three hours, and counts once it's over" {
   var game = sound()
-  game.pass(1)
+  pass(edit game, 1)
   expect game.line == :crossing and game.carried == 0
-  game.pass(1)
+  pass(edit game, 1)
   expect game.line == :due(4) and game.carried == 1
-  game.pass(3)
+  pass(edit game, 3)
   expect game.line == :due(7) and game.carried == 2
 }
 
 test "every eighth train earns a spare beam" {
   var game = sound()
-  game.pass(22)
+  pass(edit game, 22)
   expect game.carried == 7 and game.spares == 2
-  game.pass(1)
+  pass(edit game, 1)
   expect game.carried == 8 and game.spares == 3
 }
 
 // Nothing can share the load of the beam at the bridge's end, so its force doesn't vary.
 test "a train crosses at a beam's exact limit, and is held for one kilonewton more" {
   fresh = sound()
-  at = fresh.find("Top 1")
+  at = find(fresh, "Top 1")
   force = fresh.forces[at]
   just_enough = (force * 10_000).ceil_div(fresh.strengths[at])
   for (steel, line) in [(just_enough, Line.crossing), (just_enough - 1, Line.held(1))] {
     var game = sound_except("Top 1", Beam(steel, :painted(999)))
-    game.pass(1)
+    pass(edit game, 1)
     expect game.line == line
   }
 }
 
 test "the bridge closes for good once a train has been held for twelve hours" {
   var game = sound_except("Top 1", Beam(500, :rusty))
-  game.send(game.find("Top 1"), :all_coats)
-  game.pass(12)
+  game.send(find(game, "Top 1"), :all_coats)
+  pass(edit game, 12)
   expect game.line == :held(1)
-  game.pass(5)
+  pass(edit game, 5)
   expect game.line == :closed and game.hour == 13 and game.carried == 0
   expect game.send(0, :replace) fails Refusal.closed
 }
 
 test "a replacement releases a held train, even in the last hour" {
   var game = sound_except("Top 1", Beam(500, :rusty))
-  game.pass(8)
-  game.send(game.find("Top 1"), :replace)
-  game.pass(5)
+  pass(edit game, 8)
+  game.send(find(game, "Top 1"), :replace)
+  pass(edit game, 5)
   expect game.line == :crossing and game.spares == 1
 }
 
 test "trains can cross without one brace, but not without the beam at the end" {
   for (name, line) in [("Brace 5a", Line.crossing), ("Top 1", Line.held(1))] {
     var game = sound()
-    game.send(game.find(name), :replace)
-    game.pass(1)
+    game.send(find(game, name), :replace)
+    pass(edit game, 1)
     expect game.line == line
   }
 }
@@ -83,9 +67,9 @@ test "an order is refused for each reason" {
   expect game.send(2, :scrape) fails Refusal.no_crew
   game.send(4, :replace)
   expect game.send(5, :replace) fails Refusal.no_crew
-  game.pass(5)
+  pass(edit game, 5)
   game.send(5, :replace)
-  game.pass(5)
+  pass(edit game, 5)
   expect game.send(6, :replace) fails Refusal.no_spare
 }
 
@@ -96,15 +80,15 @@ test "riveters can be recalled with their spare, but only before they cut" {
   game.recall(4)
   expect game == sound()
   game.send(4, :replace)
-  game.pass(1)
+  pass(edit game, 1)
   game.recall(4)
   expect game.place_of(:ishbel) == 4 and game.spares == 1
 }
 
 test "a bridge that's left alone carries trains for a day, and closes within ten" (seed: Seed) {
   var game = Game(seed)
-  game.pass(23)
+  pass(edit game, 23)
   expect game.carried == 8
-  game.pass(9 * 24)
+  pass(edit game, 9 * 24)
   expect game.line == :closed
 }

@@ -15,7 +15,7 @@ pub const bare_hours = 8
 pub const primed_hours = 24
 
 // This much spray wears a coat of paint away.
-pub const paint_life = 4000
+pub const paint_life = 3000
 
 pub type Surface =
   | rusty

@@ -10,7 +10,7 @@ test "scraping, primer and paint count in that order, once each coat has dried" 
 
   paint = after_dry_hours(primer, 3).coated(:paint)
   expect after_dry_hours(paint, 1) == :wet_paint(1)
-  expect after_dry_hours(paint, 2) == :painted(4000)
+  expect after_dry_hours(paint, 2) == :painted(3000)
 }
 
 test "a coat that's out of order doesn't count" {
@@ -30,7 +30,7 @@ test "a shower spoils only a wet coat" {
 
 test "every surface rusts over in the end" {
   for (start, hours) in [
-    (Surface.bare(8), 8), (Surface.primed(24), 24), (Surface.painted(4000), 100),
+    (Surface.bare(8), 8), (Surface.primed(24), 24), (Surface.painted(3000), 75),
   ] {
     expect after_dry_hours(start, hours - 1).coats() == start.coats()
     expect after_dry_hours(start, hours) == :rusty

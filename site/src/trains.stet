@@ -14,7 +14,7 @@ pub data Train { service: Service, vehicles: List<Int> }
 const engine_tonnes = 80
 
 // Traffic grows, and by this train every weight has doubled.
-const doubling_train = 120
+const doubling_train = 200
 
 // The services take turns, so any four trains in a row include the heaviest kind.
 pub fn numbered(seed: Int, number: Int) -> Train {
@@ -34,5 +34,5 @@ test "the services take turns" (seed: u16) {
 }
 
 test "trains get heavier" (seed: u16) {
-  expect [0, 60, 120].map(number => numbered(seed, number).vehicles[0]) == [80, 120, 160]
+  expect [0, 100, 200].map(number => numbered(seed, number).vehicles[0]) == [80, 120, 160]
 }

@@ -1,0 +1,97 @@
+// What will happen if no more orders are given. It's found by running the rules themselves forward.
+import ./beam { Beam, replacement_hours }
+import ./crews { Order }
+import ./game { Game, hours_between_trains }
+import ./loading
+import ./surface { Coat }
+import ./survey
+import ./trains { Train }
+
+// A coming train, and the beam that it will work hardest. `hour` is the earliest that it can cross.
+pub data Departure { key number: Int, train: Train, hour: Int, worst: Int, percent: Int }
+
+pub fn Departure.is_held(self) -> Bool { @percent > 100 }
+
+pub fn departures(game: Game) -> List<Departure> {
+  first_hour = if game.line is :due(hour) { hour } else { game.hour }
+  List.filled_by(survey.trains_ahead, place => {
+    departure(game, game.carried + place, first_hour + place * (hours_between_trains + 1))
+  })
+}
+
+fn departure(game: Game, number: Int, hour: Int) -> Departure {
+  train = trains.numbered(game.design.seed, number)
+  strengths = List.filled_by(game.beams.size, at => {
+    beam_at_hour(game, at, hour).strength(game.design.strengths[at])
+  })
+
+  var found = Departure { number, train, hour, worst: 0, percent: 0 }
+  for at, force in loading.peak_forces(game.design.frame, strengths, train) {
+    percent = survey.load_percent(force, strengths[at])
+    if percent > found.percent { (found.worst, found.percent) = (at, percent) }
+  }
+
+  found
+}
+
+fn beam_at_hour(game: Game, at: Int, hour: Int) -> Beam {
+  var beam = game.beams[at]
+  for ahead in 0..hour - game.hour {
+    beam = beam.after_hour(game.design.exposures[at], game.weather(hours_ahead: ahead))
+  }
+
+  beam
+}
+
+// How a job turns out, and at what hour.
+pub type Outcome =
+  | scraped(hour: Int)
+  | dry(hour: Int)
+  | washed_off(hour: Int, coat: Coat)
+  | rusted_over(hour: Int)
+  | replaced(hour: Int, holds_train: Bool)
+
+// It's none if the order would be refused.
+pub fn of_order(game: Game, at: Int, order: Order) -> Outcome? {
+  var trial = copy game
+  trial.send(at, order) catch _ { return none }
+  if order != :replace { return of_painting(trial, at) }
+
+  done = game.hour + replacement_hours
+  :replaced(done, holds_train_before(trial, done))
+}
+
+fn holds_train_before(take game: Game, hour: Int) -> Bool {
+  for _ in game.hour + 1..hour {
+    game.advance()
+    if game.line is :held(_) | :closed { return true }
+  }
+
+  false
+}
+
+fn of_painting(game: Game, at: Int) -> Outcome {
+  var hour = game.hour
+  loop {
+    (before, after) = (beam_at_hour(game, at, hour), beam_at_hour(game, at, hour + 1))
+    if after.surface.coats() < before.surface.coats() {
+      return match before.surface {
+        :wet_primer(_) => :washed_off(hour, :prime)
+        :wet_paint(_) => :washed_off(hour, :paint)
+        else => :rusted_over(hour + 1)
+      }
+    }
+
+    hour += 1
+    if after.job is none and not after.surface.is_wet() {
+      return if after.surface is :bare(_) { :scraped(hour) } else { :dry(hour) }
+    }
+  }
+}
+
+// The hour at which the crew on a beam will have finished.
+pub fn free_at(game: Game, at: Int) -> Int {
+  var hour = game.hour
+  while beam_at_hour(game, at, hour).job is not none { hour += 1 }
+  hour
+}

@@ -19,3 +19,7 @@ pub fn Point.toward(self, other: Point, share: F64) -> Point {
 }
 
 pub fn Point.distance(self, other: Point) -> F64 { (other.x - @x).hypot(other.y - @y) }
+
+pub fn Frame.length(self, member: Member) -> F64 {
+  @joints[member.from].at.distance(@joints[member.to].at)
+}

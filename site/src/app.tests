@@ -1,8 +1,46 @@
-import test_tabs { css, open_tab }
+import test_tabs { css, open_tab, wait }
+import ./playing { open_bridge, play_until, read_text }
 
 with test_tabs
 
-test "the page draws every beam and pier of its bridge" {
-  tab = open_tab("/")
-  expect tab.count(css(".member")) == 46 and tab.count(css(".pier")) == 2
+test "the page draws every beam and pier of the bridge that its address names" {
+  cantilever = open_bridge()
+  expect cantilever.count(css(".member")) == 46 and cantilever.count(css(".pier")) == 2
+  bowstring = open_bridge(seed: 1)
+  expect bowstring.count(css(".member")) == 40 and bowstring.count(css(".pier")) == 0
+}
+
+test "an address that names no bridge opens the first one" {
+  tab = open_tab(each("/", "/?bridge=0", "/?bridge=10000", "/?bridge=x"))
+  expect read_text(tab, "#bridge-name") == "Portbrine Firth · Cantilever · No. 1892"
+}
+
+test "time passes only between Start and Pause" {
+  tab = open_bridge()
+  wait(10s)
+  expect read_text(tab, "#clock") == "06:00"
+  tab.click("Start")
+  wait(3s)
+  tab.click("Pause")
+  wait(30s)
+  expect read_text(tab, "#clock") == "07:00" and tab.is_visible("Resume")
+}
+
+// Three hours take nine seconds at the normal pace.
+test "the fast pace is about three times the normal one" {
+  tab = open_bridge()
+  tab.click("3×")
+  tab.click("Start")
+  wait(3750ms)
+  expect read_text(tab, "#clock") == "09:00"
+}
+
+test "the signal clears for each train, which is drawn whole and counted once it's over" {
+  tab = open_bridge()
+  play_until(tab, "10:00")
+  expect tab.count(css(".signal.clear")) == 1 and tab.count(css(".train.goods .vehicle")) == 6
+  expect read_text(tab, "#carried") == "1"
+  play_until(tab, "11:00")
+  expect tab.count(css(".signal.clear")) == 0 and tab.count(css(".vehicle")) == 0
+  expect read_text(tab, "#carried") == "2"
 }

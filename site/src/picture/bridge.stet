@@ -3,20 +3,23 @@ import ../rules/frame { Point }
 import ../session
 import ./girder { Girder }
 import ./layout
+import ./motion
 
 live plan = session.current.design
-live joints = @plan.frame.joints.map(joint => layout.place(joint.at))
 
 pub view Steelwork() {
   for at in 0..@plan.frame.members.size { <Member at={at}/> }
-  for i, joint in @joints key i { <Gusset at={joint}/> }
+  for i, joint in motion.joints key i { <Gusset at={joint}/> }
 }
 
 view Member(at: Int) {
   live member = @plan.frame.members[at]
   live length = @plan.frame.length(@member) * layout.units_per_meter
 
-  <g class="member" transform={layout.lay_along(@joints[@member.from], @joints[@member.to])}>
+  <g
+    class="member"
+    transform={layout.lay_along(motion.joints[@member.from], motion.joints[@member.to])}
+  >
     <Girder
       beam={session.current.beams[at]}
       length={@length}

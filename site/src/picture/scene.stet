@@ -2,6 +2,7 @@
 import ../session
 import ./bridge
 import ./layout
+import ./railway
 import ./scenery
 
 pub view Scene() {
@@ -13,6 +14,8 @@ pub view Scene() {
   >
     <scenery.Backdrop/>
     <scenery.Masonry frame={session.current.design.frame}/>
+    <railway.Signal/>
+    <railway.Train/>
     <bridge.Steelwork key={session.current.design.seed}/>
     <scenery.Sea/>
   </svg>

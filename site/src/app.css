@@ -1,0 +1,1 @@
+.page { display: grid; grid-template-columns: minmax(0, 1fr); gap: 0.75rem; max-width: 112rem; margin: auto; padding: 0.75rem 1rem 2rem }

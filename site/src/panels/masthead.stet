@@ -1,0 +1,45 @@
+// The title, the score and the clock's controls.
+import icons { Icon }
+import ../session { Pace }
+import ../words
+
+pub view Masthead() {
+  live game = session.current
+
+  <header class="masthead">
+    <hgroup>
+      <h1><span>"Rust"</span> " Never Finishes"</h1>
+      <p id="bridge-name">
+        "{@game.design.name} · {@game.design.form.label} · No. {@game.design.seed}"
+      </p>
+    </hgroup>
+    <dl>
+      <div><dt>"Trains carried"</dt><dd id="carried">{@game.carried}</dd></div>
+      <div>
+        <dt id="day">"Day {words.day(@game.hour)}"</dt><dd id="clock">{words.clock(@game.hour)}</dd>
+      </div>
+    </dl>
+    <div class="row">
+      <ClockControls/>
+    </div>
+  </header>
+}
+
+view ClockControls() {
+  <button
+    class="play"
+    class.primary={not session.is_running}
+    disabled={session.is_closed}
+    on.click={session.toggle_pause()}
+  >
+    <Icon name={if session.is_running { icons.pause } else { icons.play }}/>
+    if session.is_running { "Pause" } else if session.has_begun { "Resume" } else { "Start" }
+  </button>
+  <div class="segmented" role="group" aria-label="Speed">
+    for pace in Pace.all {
+      <button aria-pressed={pace == session.pace} on.click={session.set_pace(pace)}>
+        {pace.label}
+      </button>
+    }
+  </div>
+}

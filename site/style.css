@@ -9,7 +9,9 @@
   --card: #172932;
   --popover: #172932;
   --border: #2c434e;
-  --muted: #1f3540;
+  --muted: #243c48;
+  --secondary: #2b4755;
+  --accent: #345565;
   --foreground: #f3eee0;
   --muted-foreground: #a9bcc3;
 }
@@ -20,3 +22,23 @@
 .look-bare { --coat: #dde3e6 }
 .look-primer { --coat: #f1cf45 }
 .look-paint { --coat: #2fa58d }
+.band-easy { --tint: #4a8fb8 }
+.band-working { --tint: #b9dcc8 }
+.band-strained { --tint: #f6d253 }
+.band-critical { --tint: #fb923c }
+.band-over { --tint: #ff5468 }
+
+.panel { padding: 0.8rem 1rem; border: 1px solid var(--border); border-radius: 10px; background: var(--card) }
+
+.caption {
+  font: 600 0.7rem var(--font-sans);
+  letter-spacing: 0.08em;
+  text-transform: uppercase;
+  color: var(--muted-foreground);
+}
+
+.swatch { display: inline-flex; align-items: center; gap: 0.4rem; white-space: nowrap }
+.swatch::before { content: ""; width: 1.1rem; height: 0.55rem; border-radius: 2px; background: var(--tint, var(--coat)) }
+
+.bar { height: 0.45rem; margin-block: 0.15rem; border-radius: 1rem; background: #0b161c; overflow: hidden }
+.bar > div { height: 100%; background: var(--tint, var(--coat)); transition: width 0.3s }

@@ -1,9 +1,13 @@
+import ./panels/inspector { Inspector }
 import ./panels/masthead { Masthead }
 import ./picture/scene { Scene }
 
 view Page() {
   <main class="dark page">
     <Masthead/>
-    <Scene/>
+    <div class="desk">
+      <div class="column"><Scene/></div>
+      <div class="column"><Inspector/></div>
+    </div>
   </main>
 }

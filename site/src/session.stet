@@ -1,7 +1,9 @@
 // The game that's being played, and the clock that drives it.
 import router
+import ./rules/crews { Order }
 import ./rules/design { Seed }
 import ./rules/game { Game }
+import ./rules/survey
 
 pub table Pace | label: Str | rate: F64 {
   normal       | "1×"       | 1.0
@@ -19,9 +21,11 @@ pub var current = Game(linked_seed() else first_seed)
 // How much of this hour has gone, from 0 to 1. Only the picture uses it.
 pub var progress = 0.0
 
+pub var selected: Int? = none
 pub var pace = Pace.normal
 var is_paused = true
 
+pub live loads = survey.loads(@current)
 pub live is_closed = @current.line == :closed
 pub live is_running = not @is_paused and not @is_closed
 pub live has_begun = @current.hour > 0 or @progress > 0.0
@@ -31,6 +35,15 @@ fn linked_seed() -> Seed? { Seed.of(try (try router.query("bridge")).to_int()) }
 pub fn toggle_pause() { @is_paused = not @is_paused }
 
 pub fn set_pace(chosen: Pace) { @pace = chosen }
+
+pub fn select(at: Int?) { @selected = at }
+
+pub fn select_urgent() { @selected = survey.most_urgent(@current) }
+
+// The panel already shows why an order is refused.
+pub fn send(at: Int, order: Order) {
+  @current.send(at, order) catch _ { return }
+}
 
 task keep_time {
   run while @is_running

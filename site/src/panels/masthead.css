@@ -5,6 +5,5 @@ hgroup p { margin: 0 }
 
 dl { display: flex; gap: 2rem; margin: 0 }
 dl div { display: block }
-dt { font-size: 0.7rem; letter-spacing: 0.08em; text-transform: uppercase; color: var(--muted-foreground) }
 dd { margin: 0; font: 700 1.6rem/1.1 var(--font-heading); font-variant-numeric: tabular-nums lining-nums }
 .play { min-width: 6.5rem }

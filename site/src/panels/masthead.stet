@@ -14,9 +14,10 @@ pub view Masthead() {
       </p>
     </hgroup>
     <dl>
-      <div><dt>"Trains carried"</dt><dd id="carried">{@game.carried}</dd></div>
+      <div><dt class="caption">"Trains carried"</dt><dd id="carried">{@game.carried}</dd></div>
       <div>
-        <dt id="day">"Day {words.day(@game.hour)}"</dt><dd id="clock">{words.clock(@game.hour)}</dd>
+        <dt class="caption" id="day">"Day {words.day(@game.hour)}"</dt>
+        <dd id="clock">{words.clock(@game.hour)}</dd>
       </div>
     </dl>
     <div class="row">

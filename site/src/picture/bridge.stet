@@ -15,17 +15,20 @@ pub view Steelwork() {
 view Member(at: Int) {
   live member = @plan.frame.members[at]
   live length = @plan.frame.length(@member) * layout.units_per_meter
+  live width = girder.width_for(@plan.strengths[at])
 
   <g
     class="member"
+    role="button"
+    tabindex="0"
+    aria-label={@member.name}
+    aria-pressed={session.selected == at}
     transform={layout.lay_along(motion.joints[@member.from], motion.joints[@member.to])}
+    on.click={session.select(at)}
+    on.keydown.enter={session.select(at)}
   >
-    <Girder
-      beam={session.current.beams[at]}
-      length={@length}
-      full_width={girder.width_for(@plan.strengths[at])}
-      pattern={at}
-    />
+    <rect class="halo" y={-@width / 2.0 - 7.0} width={@length} height={@width + 14.0} rx="10"/>
+    <Girder beam={session.current.beams[at]} length={@length} full_width={@width} pattern={at}/>
   </g>
 }
 

@@ -17,6 +17,8 @@ pub fn Beam.new(steel: Steel, surface: Surface) -> Beam { Beam { steel, surface,
 // What the beam can bear now, given what it could when it was new.
 pub fn Beam.strength(self, when_new: Int) -> Int { when_new * @steel / full_steel }
 
+pub fn Beam.steel_percent(self) -> Int { @steel * 100 / full_steel }
+
 pub fn Beam.crew(self) -> Crew? { @job?.crew }
 
 pub fn Beam.is_being_replaced(self) -> Bool { @job is some(job) and job.order == :replace }

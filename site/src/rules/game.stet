@@ -74,6 +74,8 @@ pub fn Game.of(design: Design, beams: [Beam]) -> Game {
   Game { design, beams, strengths, forces: forces_of(design, strengths, 0) }
 }
 
+pub fn Game.name_of(self, at: Int) -> Text { @design.frame.members[at].name }
+
 // The train that's due, held or crossing.
 pub fn Game.train(self) -> Train { trains.numbered(@design.seed, @carried) }
 

@@ -51,6 +51,10 @@ pub type Outcome =
   | rusted_over(hour: Int)
   | replaced(hour: Int, holds_train: Bool)
 
+pub fn Outcome.is_setback(self) -> Bool {
+  self is :washed_off(_, _) | :rusted_over(_) | :replaced(_, true)
+}
+
 // It's none if the order would be refused.
 pub fn of_order(game: Game, at: Int, order: Order) -> Outcome? {
   var trial = copy game

@@ -1,0 +1,14 @@
+.inspector { display: grid; gap: 0.65rem; align-content: start }
+header { display: flex; align-items: center; justify-content: space-between }
+h2 { margin: 0; font: 700 1.25rem var(--font-heading) }
+p, ol { margin: 0 }
+ol { display: grid; gap: 0.5rem; padding-left: 1.25rem }
+li { margin: 0 }
+
+/* The buttons below stay where they are as this sentence changes. */
+#condition { min-height: 2lh }
+
+.gauges { display: grid; grid-template-columns: 1fr 1fr; gap: 1rem }
+.reading { display: flex; align-items: baseline; justify-content: space-between }
+.reading strong { font-size: 1.15rem; font-variant-numeric: tabular-nums }
+small { color: var(--muted-foreground) }

@@ -1,0 +1,65 @@
+// The selected beam: its condition, its load, and what can be done about it.
+import ../picture/girder
+import ../rules/survey
+import ../session
+import ../words
+import ./orders { Orders }
+
+pub view Inspector() {
+  <section class="panel inspector" aria-label="Selected beam">
+    if session.selected is some(at) { <Report at={at}/> } else { <Briefing/> }
+  </section>
+}
+
+view Briefing() {
+  <h2>"Keep the trains running"</h2>
+  <p>"Salt is eating this bridge, and you can't paint it all. Choose the beams that matter."</p>
+  <ol>
+    <li>
+      <strong>"Pick a beam"</strong> " and read its load. The ugliest may be carrying the least."
+    </li>
+    <li>
+      <strong>"Send painters"</strong> " to scrape, prime and paint it. Rain spoils a wet coat."
+    </li>
+    <li>
+      <strong>"Send riveters"</strong> " when it's too thin to save. Paint puts no steel back."
+    </li>
+  </ol>
+  <p>"A train that would overload any beam is held. If it waits 12 hours, the bridge closes."</p>
+  <button on.click={session.select_urgent()}>"Find the hardest-worked rust"</button>
+}
+
+view Report(at: Int) {
+  live game = session.current
+  live beam = @game.beams[at]
+  live load = session.loads[at]
+  live look = girder.look_of(@beam.surface)
+
+  <header class="look-{@look.name}">
+    <h2>{@game.name_of(at)}</h2>
+    <span class="swatch">{@look.label}</span>
+  </header>
+  <p id="condition">{words.condition(@beam, @game.design.exposures[at])}</p>
+  <div class="gauges">
+    <Gauge id="steel" class="look-{@look.name}" label="Steel left" percent={@beam.steel_percent()}>
+      "Can bear {@game.strengths[at].with_commas()} kN"
+    </Gauge>
+    <Gauge
+      id="load"
+      class="band-{survey.band(@load.percent).name}"
+      label="Peak load"
+      percent={@load.percent}
+    >
+      "Must bear {@load.force.with_commas()} kN"
+    </Gauge>
+  </div>
+  <Orders at={at}/>
+}
+
+view Gauge(label: Str, percent: Int, children: view(), ...div) {
+  <div ...>
+    <p class="reading"><span>{label}</span><strong>{words.load(percent)}</strong></p>
+    <div class="bar"><div style.width="{min(percent, 100)}%"></div></div>
+    <small>children()</small>
+  </div>
+}

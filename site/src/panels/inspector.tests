@@ -1,0 +1,68 @@
+import test_tabs { BrowserTab, css }
+import ../playing { open_bridge, play_until, read_text }
+
+with test_tabs
+
+fn open_orders(tab: BrowserTab) -> Text { read_text(tab, ".orders button:not([disabled])") }
+
+// The forces in the page's tests come from a separate solver, which was written only to check them.
+test "a beam with less steel can be further from its limit" {
+  tab = open_bridge()
+  tab.click("Find the hardest-worked rust")
+  expect read_text(tab, ".inspector h2") == "Top 8"
+  expect read_text(tab, ".gauges strong") == "66% | 66%"
+
+  tab.click("Post 1")
+  expect read_text(tab, ".gauges strong") == "50% | 39%"
+  expect read_text(tab, ".gauges small") == "Can bear 2,323 kN | Must bear 899 kN"
+  expect read_text(tab, "#condition") == "Rusting by 5.0% a day, and faster in bad weather."
+}
+
+test "coats can be ordered only in turn, and paint keeps the steel that's left" {
+  tab = open_bridge()
+  tab.click("Post 1")
+  expect open_orders(tab) == "Whole job | Scrape | Replace"
+  tab.click("Scrape")
+  expect open_orders(tab) == "" and read_text(tab, "#one-coat p") == "A crew is already here"
+
+  play_until(tab, "08:00")
+  expect open_orders(tab) == "Whole job | Prime | Replace"
+  expect read_text(tab, "#one-coat p") == "Dry by 12:00"
+  tab.click("Prime")
+  play_until(tab, "11:00")
+  expect open_orders(tab) == "Whole job | Replace"
+  expect read_text(tab, "#one-coat p") == "The primer has to dry first"
+
+  play_until(tab, "12:00")
+  tab.click("Paint")
+  play_until(tab, "13:00")
+
+  // Of 5,051 parts in 10,000, it lost 2 × 21 while rusty, 10 while bare and 4 × 5 under primer.
+  expect read_text(tab, "#steel small") == "Can bear 2,290 kN"
+  play_until(tab, "23:00")
+  expect read_text(tab, "#steel small") == "Can bear 2,290 kN"
+  expect open_orders(tab) == "Replace"
+  expect tab.count(css("[aria-label='Post 1'] .look-paint")) == 1
+}
+
+test "rain washes off the paint when the panel said that it would" {
+  tab = open_bridge()
+  play_until(tab, "10:00")
+  tab.click("Post 1")
+  expect read_text(tab, "#whole-job p") == "Rain at 18:00 will wash off the paint"
+  tab.click("Whole job")
+  play_until(tab, "19:00")
+  expect read_text(tab, "#condition") == "Primed. It rusts over in 24 hours unless it's painted."
+}
+
+test "a replacement leaves a gap, and then brings back the beam's full strength" {
+  tab = open_bridge()
+  steel = css("[aria-label='Post 1'] .steel")
+  tab.click("Post 1")
+  tab.click("Replace")
+  play_until(tab, "07:00")
+  expect read_text(tab, "#steel small") == "Can bear 0 kN" and tab.count(steel) == 0
+  play_until(tab, "11:00")
+  expect read_text(tab, "#steel small") == "Can bear 4,600 kN" and tab.count(steel) == 1
+  expect open_orders(tab) == "Whole job | Scrape | Replace"
+}

@@ -1,0 +1,59 @@
+// The buttons that send a crew to a beam. Each says how its job would turn out, or why it can't
+// begin.
+import icons { Icon }
+import ../rules/crews { Order }
+import ../rules/outlook
+import ../session
+import ../words
+
+const single_coats: List<Order> = [:scrape, :prime, :paint]
+
+pub view Orders(at: Int) {
+  live coats = session.current.beams[at].surface.coats()
+
+  <div class="orders">
+    <div id="whole-job">
+      <OrderButton at={at} order={:all_coats} class="primary">
+        <Icon name={icons.paint_roller}/>
+      </OrderButton>
+      <Prospect at={at} order={:all_coats}/>
+    </div>
+    <div id="one-coat">
+      <div class="coats">
+        for place, order in single_coats key place {
+          <OrderButton at={at} order={order}>
+            if place < @coats { <Icon name={icons.check}/> }
+          </OrderButton>
+        }
+      </div>
+      <Prospect at={at} order={single_coats.get(@coats) else :paint}/>
+    </div>
+    <div id="replacement">
+      <OrderButton at={at} order={:replace}><Icon name={icons.hammer}/></OrderButton>
+      <Prospect at={at} order={:replace}/>
+    </div>
+  </div>
+}
+
+view OrderButton(at: Int, order: Order, children: view(), ...button) {
+  <button
+    disabled={session.current.refusal(at, order) is not none}
+    on.click={session.send(at, order)}
+    ...
+  >
+    children()
+    {order.label}
+  </button>
+}
+
+view Prospect(at: Int, order: Order) {
+  live game = session.current
+
+  if @game.refusal(at, order) is some(reason) {
+    <p class="muted">{words.refusal(reason, order, @game.beams[at].surface)}</p>
+  } else if outlook.of_order(@game, at, order) is some(expected) {
+    <p class={if expected.is_setback() { "warning" } else { "success" }}>
+      {words.outcome(expected)}
+    </p>
+  }
+}

@@ -27,6 +27,9 @@
 .band-strained { --tint: #f6d253 }
 .band-critical { --tint: #fb923c }
 .band-over { --tint: #ff5468 }
+.crew-morag { --crew: #fffaf0 }
+.crew-tam { --crew: #5aa9ff }
+.crew-ishbel { --crew: #e879c9 }
 
 .panel { padding: 0.8rem 1rem; border: 1px solid var(--border); border-radius: 10px; background: var(--card) }
 

@@ -1,5 +1,6 @@
 import ./panels/inspector { Inspector }
 import ./panels/masthead { Masthead }
+import ./panels/roster { Roster }
 import ./picture/scene { Scene }
 
 view Page() {
@@ -7,7 +8,7 @@ view Page() {
     <Masthead/>
     <div class="desk">
       <div class="column"><Scene/></div>
-      <div class="column"><Inspector/></div>
+      <div class="column"><Roster/><Inspector/></div>
     </div>
   </main>
 }

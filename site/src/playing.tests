@@ -16,3 +16,8 @@ pub fn play_until(tab: BrowserTab, time: Str) {
   expect becomes_true(60s, () => read_text(tab, "#clock") == time)
   tab.click("Pause")
 }
+
+pub fn give_order(tab: BrowserTab, beam: Str, order: Str) {
+  tab.click(css(".member[aria-label='{beam}']"))
+  tab.click(css(".orders button", text: order))
+}

@@ -45,6 +45,8 @@ pub fn send(at: Int, order: Order) {
   @current.send(at, order) catch _ { return }
 }
 
+pub fn recall(at: Int) { @current.recall(at) }
+
 task keep_time {
   run while @is_running
 

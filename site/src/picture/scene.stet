@@ -4,6 +4,7 @@ import ./bridge
 import ./layout
 import ./railway
 import ./scenery
+import ./workers
 
 pub view Scene() {
   <svg
@@ -17,6 +18,6 @@ pub view Scene() {
     <railway.Signal/>
     <railway.Train/>
     <bridge.Steelwork key={session.current.design.seed}/>
-    <scenery.Sea/>
+    <scenery.Sea><workers.Crews/></scenery.Sea>
   </svg>
 }

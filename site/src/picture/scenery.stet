@@ -66,8 +66,10 @@ view Viaduct(x: F64) {
   </g>
 }
 
-pub view Sea() {
+// Its children float between the waves.
+pub view Sea(children: view()) {
   <path class="wave back" d={swell(492, 7)}/>
+  children()
   <path class="wave middle" d={swell(513, 9)}/>
   <path class="wave front" d={swell(538, 11)}/>
 }

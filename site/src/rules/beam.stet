@@ -1,5 +1,5 @@
 // The condition of one beam. Only the functions here can change its steel or its surface.
-import ./crews { Crew, Job, Order }
+import ./crews { Activity, Crew, Job, Order }
 import ./surface { Surface }
 import ./weather { Weather }
 
@@ -25,6 +25,21 @@ pub fn Beam.is_being_replaced(self) -> Bool { @job is some(job) and job.order ==
 
 pub fn Beam.is_cut_out(self) -> Bool {
   @job is some(job) and job.order == :replace and job.hours_worked > 0
+}
+
+pub fn Beam.activity(self, weather: Weather) -> Activity? {
+  job = try @job
+  if job.order == :replace {
+    return if @is_cut_out() { :riveting } else { :rigging }
+  }
+
+  match @surface.next_coat() {
+    none => :waiting
+    some(:scrape) => :scraping
+    some(_) if weather == :shower => :sheltering
+    some(:prime) => :priming
+    some(:paint) => :painting
+  }
 }
 
 // Whether this order makes sense for a surface.

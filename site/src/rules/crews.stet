@@ -21,4 +21,15 @@ pub table Order | label: Str  | trade: Trade | coat: Coat? {
 // `hours_worked` counts toward the coat or the replacement that's under way.
 pub data Job { crew: Crew, order: Order, hours_worked: Size = 0 }
 
+// What a crew is doing in this hour. Each label reads on into a beam's name.
+pub table Activity | label: Str           | is_work: Bool {
+  scraping         | "Scraping"           | true
+  priming          | "Priming"            | true
+  painting         | "Painting"           | true
+  waiting          | "Primer drying on"   | false
+  sheltering       | "Rain stops work on" | false
+  rigging          | "Rigging"            | true
+  riveting         | "Riveting"           | true
+}
+
 pub fn Crew.title(self) -> Text { "{@boss}'s {@trade.name}" }

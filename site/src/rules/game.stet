@@ -1,6 +1,6 @@
 // One bridge's life, an hour at a time: the trains, the signal, and the orders to the crews.
 import ./beam { Beam, full_steel, keeps_coat_rules, keeps_steel_rules, suits }
-import ./crews { Crew, Order, Trade }
+import ./crews { Activity, Crew, Order, Trade }
 import ./design { Design, Seed }
 import ./loading
 import ./neglect
@@ -85,6 +85,8 @@ pub fn Game.weather(self, hours_ahead: Int = 0) -> weather.Weather {
 
 // The position of the beam that a crew is on.
 pub fn Game.place_of(self, crew: Crew) -> Int? { @beams.find_where(beam => beam.crew() == crew) }
+
+pub fn Game.activity(self, at: Int) -> Activity? { @beams[at].activity(@weather()) }
 
 fn Game.free_crew(self, trade: Trade) -> Crew? {
   Crew.all.first_where(crew => crew.trade == trade and @place_of(crew) is none)

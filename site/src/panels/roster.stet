@@ -1,0 +1,52 @@
+// Where each crew is, and when it will be free.
+import ../rules/crews { Crew }
+import ../rules/game { trains_per_spare }
+import ../rules/outlook
+import ../session
+import ../words
+
+pub view Roster() {
+  live spares = session.current.spares.with_noun("spare beam", "spare beams")
+  live to_go = trains_per_spare - session.current.carried % trains_per_spare
+
+  <section class="panel roster" aria-label="Crews">
+    <ul>
+      for crew in Crew.all { <CrewRow crew={crew}/> }
+    </ul>
+    <p id="spares">
+      <strong>{@spares}</strong> ", and one more after {@to_go.with_noun("train", "trains")}"
+    </p>
+  </section>
+}
+
+view CrewRow(crew: Crew) {
+  live game = session.current
+
+  <li class="crew-{crew.name}">
+    <strong>{crew.title()}</strong>
+    if @game.place_of(crew) is some(at) and @game.activity(at) is some(activity) {
+      <small>
+        "{activity.label} "
+        <button
+          class="link"
+          aria-label="Show {crew.title()} on {@game.name_of(at)}"
+          on.click={session.select(at)}
+        >
+          {@game.name_of(at)}
+        </button>
+        " · free at {words.clock(outlook.free_at(@game, at))}"
+      </small>
+      if @game.can_recall(at) {
+        <button
+          class="link recall"
+          aria-label="Recall {crew.title()}"
+          on.click={session.recall(at)}
+        >
+          "Recall"
+        </button>
+      }
+    } else {
+      <small class="success">"Ready for orders"</small>
+    }
+  </li>
+}

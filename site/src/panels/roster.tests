@@ -1,0 +1,55 @@
+import test_tabs { css }
+import ../playing { give_order, open_bridge, play_until, read_text }
+
+with test_tabs
+
+test "a third painting job has to wait until a crew is recalled" {
+  tab = open_bridge()
+  give_order(tab, "Post 1", "Whole job")
+  give_order(tab, "Deck 2", "Scrape")
+  expect tab.texts(css(".roster small"))
+    == ["Scraping Post 1 · free at 13:00", "Scraping Deck 2 · free at 08:00", "Ready for orders"]
+  expect tab.count(css(".cradle.aloft")) == 2
+
+  tab.click("Deck 3")
+  expect tab.is_disabled("Scrape")
+  expect read_text(tab, "#whole-job p") == "Both painting crews are busy"
+  tab.click("Recall Morag's painters")
+  expect not tab.is_disabled("Scrape") and tab.count(css(".cradle.aloft")) == 1
+}
+
+test "a double click sends one crew" {
+  tab = open_bridge()
+  tab.click("Post 1")
+  tab.double_click("Whole job")
+  expect tab.count(css(".cradle.aloft")) == 1
+}
+
+test "a cradle hangs under the middle of its beam" {
+  tab = open_bridge()
+  give_order(tab, "Deck 2", "Scrape")
+  expect (tab.attribute(css(".cradle.aloft"), "style") else "").contains("370px 374px")
+}
+
+test "a crew says when it's waiting for the weather or the primer" {
+  tab = open_bridge()
+  play_until(tab, "16:00")
+  give_order(tab, "Post 1", "Whole job")
+  play_until(tab, "18:00")
+  expect read_text(tab, "li.crew-morag small").starts_with("Rain stops work on Post 1")
+  play_until(tab, "23:00")
+  expect read_text(tab, "li.crew-morag small").starts_with("Primer drying on Post 1")
+}
+
+test "riveters bring their spare back if they're recalled in time" {
+  tab = open_bridge()
+  give_order(tab, "Post 1", "Replace")
+  expect read_text(tab, "#spares") == "1 spare beam, and one more after 8 trains"
+  tab.click("Recall Ishbel's riveters")
+  expect read_text(tab, "#spares strong") == "2 spare beams"
+
+  tab.click("Replace")
+  play_until(tab, "08:00")
+  expect not tab.is_visible("Recall Ishbel's riveters")
+  expect read_text(tab, "#spares") == "1 spare beam, and one more after 7 trains"
+}

@@ -1,3 +1,5 @@
+import widgets/tooltips
+import ./panels/forecast { Forecast }
 import ./panels/inspector { Inspector }
 import ./panels/masthead { Masthead }
 import ./panels/roster { Roster }
@@ -7,8 +9,9 @@ view Page() {
   <main class="dark page">
     <Masthead/>
     <div class="desk">
-      <div class="column"><Scene/></div>
+      <div class="column"><Scene/><Forecast/></div>
       <div class="column"><Roster/><Inspector/></div>
     </div>
+    <tooltips.Tooltips/>
   </main>
 }

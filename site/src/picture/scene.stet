@@ -1,23 +1,30 @@
 // The whole picture, from the back to the front.
 import ../session
+import ../words
 import ./bridge
 import ./layout
 import ./railway
 import ./scenery
+import ./sky
 import ./workers
 
 pub view Scene() {
+  live light = sky.light_at(words.hour_of_day(session.current.hour))
+  live weather = session.current.weather()
+
   <svg
-    class="scene"
+    class="scene {@light.name} {@weather.name}"
     viewBox="0 0 {layout.width} {layout.height}"
     role="group"
     aria-label="The bridge"
   >
-    <scenery.Backdrop/>
+    <scenery.Backdrop><sky.Heavens/></scenery.Backdrop>
     <scenery.Masonry frame={session.current.design.frame}/>
     <railway.Signal/>
     <railway.Train/>
     <bridge.Steelwork key={session.current.design.seed}/>
     <scenery.Sea><workers.Crews/></scenery.Sea>
+    <sky.Spray/>
+    if @weather == :shower { <sky.Rain/> }
   </svg>
 }

@@ -1,8 +1,9 @@
-// The sky, the land and the sea. Their colors are in scenery.css.
+// The sky, the land and the sea. Their colors come from scene.css.
 import ../rules/frame { Frame }
 import ./layout { deck_y, east_end, height, west_end, width }
 
-pub view Backdrop() {
+// Its children are in the sky, behind the clouds and the hills.
+pub view Backdrop(children: view()) {
   <defs>
     <linearGradient id="sky" x1="0" y1="0" x2="0" y2="1">
       <stop class="sky-top" offset="0"/>
@@ -10,6 +11,7 @@ pub view Backdrop() {
     </linearGradient>
   </defs>
   <rect width={width} height={height} fill="url(#sky)"/>
+  children()
   <g class="clouds">
     <Cloud x={60} y={120} scale={1.1}/>
     <Cloud x={560} y={78} scale={0.8}/>

@@ -1,0 +1,21 @@
+import test_tabs { css }
+import ../playing { open_bridge, play_until, read_text }
+
+with test_tabs
+
+test "it rains in just the hours that the forecast marks" {
+  tab = open_bridge()
+  expect read_text(tab, ".weather-shower .when") == "18 | 19"
+  for (time, showers) in [("17:00", 0), ("18:00", 1), ("19:00", 1), ("20:00", 0)] {
+    play_until(tab, time)
+    expect tab.count(css(".rain")) == showers
+    expect tab.count(css(".weather-shower:first-child")) == showers
+  }
+}
+
+test "night falls, and the next day's gale is forecast" {
+  tab = open_bridge()
+  play_until(tab, "01:00")
+  expect tab.count(css(".scene.night")) == 1 and read_text(tab, "#day").lower_ascii() == "day 2"
+  expect read_text(tab, ".weather-gale .when") == "15 | 16 | 17 | 18"
+}

@@ -21,3 +21,10 @@ pub fn give_order(tab: BrowserTab, beam: Str, order: Str) {
   tab.click(css(".member[aria-label='{beam}']"))
   tab.click(css(".orders button", text: order))
 }
+
+// Runs the clock until it stops by itself, as it does for a held train or a closed bridge.
+pub fn play_until_stopped(tab: BrowserTab) {
+  tab.click("3×")
+  tab.click(css(".play"))
+  expect becomes_true(5m, () => read_text(tab, ".play") != "Pause")
+}

@@ -3,6 +3,7 @@ import router
 import ./rules/crews { Order }
 import ./rules/design { Seed }
 import ./rules/game { Game }
+import ./rules/outlook
 import ./rules/survey
 
 pub table Pace | label: Str | rate: F64 {
@@ -69,4 +70,9 @@ fn pass_seconds(seconds: F64) {
 fn finish_hour() {
   @progress = 0.0
   @current.advance()
+
+  // A hold that would close the bridge is too important to miss at speed.
+  if @current.line == :held(@current.hour) and outlook.release_hour(@current) is none {
+    @is_paused = true
+  }
 }

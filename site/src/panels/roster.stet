@@ -4,6 +4,7 @@ import ../rules/game { trains_per_spare }
 import ../rules/outlook
 import ../session
 import ../words
+import ./beam_link { BeamLink }
 
 pub view Roster() {
   live spares = session.current.spares.with_noun("spare beam", "spare beams")
@@ -27,13 +28,7 @@ view CrewRow(crew: Crew) {
     if @game.place_of(crew) is some(at) and @game.activity(at) is some(activity) {
       <small>
         "{activity.label} "
-        <button
-          class="link"
-          aria-label="Show {crew.title()} on {@game.name_of(at)}"
-          on.click={session.select(at)}
-        >
-          {@game.name_of(at)}
-        </button>
+        <BeamLink at={at}/>
         " · free at {words.clock(outlook.free_at(@game, at))}"
       </small>
       if @game.can_recall(at) {

@@ -9,7 +9,7 @@ type Policy = idle | by_looks | by_load
 // The beams' positions, with the one that the policy finds most urgent first.
 fn ranked(game: Game, policy: Policy) -> List<Int> {
   loads = survey.loads(game)
-  positions = List.filled_by(game.beams.size, at => Int(at))
+  positions = game.positions()
   match policy {
     :idle => []
     :by_looks => positions.sorted_by(at => game.beams[at].steel)

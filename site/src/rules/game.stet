@@ -83,6 +83,13 @@ pub fn Game.weather(self, hours_ahead: Int = 0) -> weather.Weather {
   weather.at(@design.seed, @hour + hours_ahead)
 }
 
+pub fn Game.positions(self) -> List<Int> { List.filled_by(@beams.size, at => Int(at)) }
+
+// The beams that the next train would overload.
+pub fn Game.overloaded(self) -> List<Int> {
+  @positions().filter(at => @forces[at] > @strengths[at])
+}
+
 // The position of the beam that a crew is on.
 pub fn Game.place_of(self, crew: Crew) -> Int? { @beams.find_where(beam => beam.crew() == crew) }
 
@@ -156,7 +163,7 @@ pub fn Game.advance(edit self) {
   @line = next_line(@line, @hour, is_safe(@forces, @strengths))
 }
 
-pub fn is_safe(forces: [Int], strengths: [Int]) -> Bool {
+fn is_safe(forces: [Int], strengths: [Int]) -> Bool {
   require forces.size == strengths.size
   claim result == every i, force in forces { force <= strengths[i] }
 

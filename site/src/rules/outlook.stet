@@ -99,3 +99,9 @@ pub fn free_at(game: Game, at: Int) -> Int {
   while beam_at_hour(game, at, hour).job is not none { hour += 1 }
   hour
 }
+
+// The hour at which a held train will get away. It's none if the bridge will close first.
+pub fn release_hour(take game: Game) -> Int? {
+  while game.line is :held(_) { game.advance() }
+  if game.line == :closed { none } else { game.hour }
+}

@@ -1,0 +1,8 @@
+import ../session
+
+// A beam's name, which selects it.
+pub view BeamLink(at: Int) {
+  live name = session.current.name_of(at)
+
+  <button class="link" aria-label="Show {@name}" on.click={session.select(at)}>{@name}</button>
+}

@@ -1,0 +1,45 @@
+import test_tabs { css }
+import ../playing { give_order, open_bridge, play_until, play_until_stopped, read_text }
+
+with test_tabs
+
+test "each coming train has its time, its weight and the beam that it works hardest" {
+  tab = open_bridge()
+  expect read_text(tab, ".departures .caption :first-child") == "07:00 | 10:00 | 13:00 | 16:00"
+  expect read_text(tab, ".departures strong") == "Local | Goods | Express | Coal train"
+  expect read_text(tab, ".tonnes") == "138 t | 282 t | 233 t | 472 t"
+  expect tab.texts(css(".departures small")) == [
+    "Loads Post 4 to 42%",
+    "Loads Brace 4b to 48%",
+    "Loads Brace 4b to 46%",
+    "Loads Top 8 to 67%",
+  ]
+}
+
+test "a held train stops the clock, and crosses once its beam is replaced" {
+  set_time_limit(120s)
+  tab = open_bridge()
+  play_until_stopped(tab)
+  expect read_text(tab, ".hold-notice")
+    == "Coal train held. It would overload Brace 6a. Without new steel, the bridge closes in 12 hours."
+  expect read_text(tab, ".held:first-child small") == "Loads Brace 6a to 106%"
+  expect tab.count(css(".signal.clear")) == 0 and read_text(tab, "#carried") == "27"
+
+  tab.click(css(".hold-notice button"))
+  tab.click("Replace")
+  expect read_text(tab, ".hold-notice").ends_with("The riveters will have it moving at 21:00.")
+  play_until(tab, "21:00")
+  expect tab.count(css(".signal.clear")) == 1 and tab.count(css(".hold-notice")) == 0
+}
+
+test "cutting out a beam that's needed holds a train, as the button warned" {
+  tab = open_bridge(seed: 1)
+  tab.click("Top 1")
+  expect read_text(tab, "#replacement p") == "In by 11:00. A train will have to wait"
+  give_order(tab, "Top 1", "Replace")
+  expect tab.count(css(".departures .held")) == 2
+  play_until(tab, "10:00")
+  expect read_text(tab, "#carried") == "0" and read_text(tab, ".hold-notice button") == "Top 1"
+  play_until(tab, "12:00")
+  expect read_text(tab, "#carried") == "1"
+}

@@ -1,0 +1,1 @@
+.stage { position: relative; overflow: hidden; border: 1px solid var(--border); border-radius: 10px; background: var(--card) }

@@ -22,11 +22,13 @@
 .look-bare { --coat: #dde3e6 }
 .look-primer { --coat: #f1cf45 }
 .look-paint { --coat: #2fa58d }
-.band-easy { --tint: #4a8fb8 }
+.band-easy { --tint: #5fa3cc }
 .band-working { --tint: #b9dcc8 }
 .band-strained { --tint: #f6d253 }
 .band-critical { --tint: #fb923c }
 .band-over { --tint: #ff5468 }
+.pulled { --tint: #4fdcff }
+.squeezed { --tint: #ff8a4c }
 .crew-morag { --crew: #fffaf0 }
 .crew-tam { --crew: #5aa9ff }
 .crew-ishbel { --crew: #e879c9 }

@@ -1,18 +1,25 @@
+import widgets/dialog
 import widgets/tooltips
+import ./panels/closure { Closure }
 import ./panels/departures { Departures }
 import ./panels/forecast { Forecast }
 import ./panels/inspector { Inspector }
 import ./panels/masthead { Masthead }
 import ./panels/roster { Roster }
 import ./panels/stage { Stage }
+import ./session
 
 view Page() {
   <main class="dark page">
     <Masthead/>
     <div class="desk">
       <div class="column"><Stage/><Forecast/><Departures/></div>
-      <div class="column"><Roster/><Inspector/></div>
+      <div class="column">
+        if session.is_closed { <Closure/> } else { <Roster/> }
+        <Inspector/>
+      </div>
     </div>
+    <dialog.ConfirmDialog/>
     <tooltips.Tooltips/>
   </main>
 }

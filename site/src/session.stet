@@ -1,7 +1,8 @@
 // The game that's being played, and the clock that drives it.
 import router
+import ./record { Record }
 import ./rules/crews { Order }
-import ./rules/design { Seed }
+import ./rules/design { Seed, last_seed }
 import ./rules/game { Game }
 import ./rules/outlook
 import ./rules/survey
@@ -9,6 +10,13 @@ import ./rules/survey
 pub table Pace | label: Str | rate: F64 {
   normal       | "1×"       | 1.0
   fast         | "3×"       | 3.0
+}
+
+// What the beams' colors show.
+pub table Lens | label: Str {
+  paintwork    | "Paintwork"
+  load         | "Peak load"
+  forces       | "Live forces"
 }
 
 // The clock slows for a train, so that there's time to watch it.
@@ -23,19 +31,41 @@ pub var current = Game(linked_seed() else first_seed)
 pub var progress = 0.0
 
 pub var selected: Int? = none
+pub var lens = Lens.paintwork
 pub var pace = Pace.normal
 var is_paused = true
 
 pub live loads = survey.loads(@current)
+pub live handover = @selected.map(at => survey.handover(@current, at))
 pub live is_closed = @current.line == :closed
 pub live is_running = not @is_paused and not @is_closed
 pub live has_begun = @current.hour > 0 or @progress > 0.0
 
 fn linked_seed() -> Seed? { Seed.of(try (try router.query("bridge")).to_int()) }
 
+pub fn start_again() { start(@current.design.seed) }
+
+pub fn start_new_bridge() {
+  // This draws from every bridge but the present one.
+  start(Seed((@current.design.seed + Random.below(last_seed - 1)) % last_seed + 1))
+}
+
+// The address names the bridge, so that a friend can be sent the same one.
+fn start(seed: Seed) {
+  @current = Game(seed)
+  @progress = 0.0
+  @selected = none
+  @is_paused = true
+  router.replace("?bridge={seed}")
+}
+
 pub fn toggle_pause() { @is_paused = not @is_paused }
 
+pub fn pause() { @is_paused = true }
+
 pub fn set_pace(chosen: Pace) { @pace = chosen }
+
+pub fn set_lens(chosen: Lens) { @lens = chosen }
 
 pub fn select(at: Int?) { @selected = at }
 
@@ -70,6 +100,7 @@ fn pass_seconds(seconds: F64) {
 fn finish_hour() {
   @progress = 0.0
   @current.advance()
+  record.offer(Record { trains: @current.carried, bridge: @current.design.name })
 
   // A hold that would close the bridge is too important to miss at speed.
   if @current.line == :held(@current.hour) and outlook.release_hour(@current) is none {

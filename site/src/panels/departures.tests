@@ -27,7 +27,7 @@ test "a held train stops the clock, and crosses once its beam is replaced" {
 
   tab.click(css(".hold-notice button"))
   tab.click("Replace")
-  expect read_text(tab, ".hold-notice").ends_with("The riveters will have it moving at 21:00.")
+  expect read_text(tab, ".hold-notice").ends_with("It will be able to cross at 21:00.")
   play_until(tab, "21:00")
   expect tab.count(css(".signal.clear")) == 1 and tab.count(css(".hold-notice")) == 0
 }

@@ -25,7 +25,7 @@ pub view HoldNotice() {
       }
       if @overloaded.size > most_named { " and {@overloaded.size - most_named} more" }
       if outlook.release_hour(@game) is some(hour) {
-        ". The riveters will have it moving at {words.clock(hour)}."
+        ". It will be able to cross at {words.clock(hour)}."
       } else {
         ". Without new steel, the bridge closes in {words.hours(since + patience_hours - @game.hour)}."
       }

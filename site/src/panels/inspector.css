@@ -12,3 +12,8 @@ li { margin: 0 }
 .reading { display: flex; align-items: baseline; justify-content: space-between }
 .reading strong { font-size: 1.15rem; font-variant-numeric: tabular-nums }
 small { color: var(--muted-foreground) }
+
+#handover { padding-top: 0.6rem; border-top: 1px solid var(--border); font-size: 0.8rem }
+#handover ul { margin: 0.3rem 0 0; padding: 0 }
+#handover li { display: block }
+#handover li span { float: right; font-variant-numeric: tabular-nums }

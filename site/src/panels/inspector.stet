@@ -3,6 +3,7 @@ import ../picture/girder
 import ../rules/survey
 import ../session
 import ../words
+import ./beam_link { BeamLink }
 import ./orders { Orders }
 
 pub view Inspector() {
@@ -33,7 +34,7 @@ view Report(at: Int) {
   live game = session.current
   live beam = @game.beams[at]
   live load = session.loads[at]
-  live look = girder.look_of(@beam.surface)
+  live look = girder.look_of(@beam)
 
   <header class="look-{@look.name}">
     <h2>{@game.name_of(at)}</h2>
@@ -54,6 +55,27 @@ view Report(at: Int) {
     </Gauge>
   </div>
   <Orders at={at}/>
+  if session.handover is some(handover) { <HandedLoad handover={handover}/> }
+}
+
+view HandedLoad(handover: survey.Handover) {
+  <div id="handover">
+    if handover.takers.is_empty() {
+      <p class="muted">"It's handing no load to the beams around it."</p>
+    } else {
+      <p>
+        "Being thin, it carries {handover.shed.with_commas()} kN less than a new one would. "
+        "These take up the most:"
+      </p>
+      <ul>
+        for taker in handover.takers {
+          <li>
+            <BeamLink at={taker.at}/> " " <span>"+{taker.extra_force.with_commas()} kN"</span>
+          </li>
+        }
+      </ul>
+    }
+  </div>
 }
 
 view Gauge(label: Str, percent: Int, children: view(), ...div) {

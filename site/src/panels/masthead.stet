@@ -1,5 +1,7 @@
 // The title, the score and the clock's controls.
 import icons { Icon }
+import widgets/dialog
+import ../record
 import ../session { Pace }
 import ../words
 
@@ -15,6 +17,7 @@ pub view Masthead() {
     </hgroup>
     <dl>
       <div><dt class="caption">"Trains carried"</dt><dd id="carried">{@game.carried}</dd></div>
+      <div><dt class="caption">"Record"</dt><dd id="record">{record.best.trains}</dd></div>
       <div>
         <dt class="caption" id="day">"Day {words.day(@game.hour)}"</dt>
         <dd id="clock">{words.clock(@game.hour)}</dd>
@@ -22,8 +25,28 @@ pub view Masthead() {
     </dl>
     <div class="row">
       <ClockControls/>
+      <button class="ghost" on.click={ask_for_new_bridge()}>"New bridge"</button>
     </div>
   </header>
+}
+
+action ask_for_new_bridge() {
+  skip if running
+
+  if session.has_begun and not session.is_closed {
+    session.pause()
+    detail = "Your record is kept, but the work on this bridge isn't."
+    if not await dialog.confirm(
+      "Leave this bridge?",
+      detail: detail,
+      accept: "Leave",
+      decline: "Stay",
+    ) {
+      return
+    }
+  }
+
+  session.start_new_bridge()
 }
 
 view ClockControls() {

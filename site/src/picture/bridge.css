@@ -6,3 +6,6 @@
 .member:hover .halo { fill: #ffffff77 }
 .member[aria-pressed="true"] .halo { fill: #fff; stroke: #14232b; stroke-width: 2 }
 .member:focus-visible .halo { fill: #fff; stroke: #14232b; stroke-width: 3; stroke-dasharray: 6 4 }
+
+/* A selected gap still has to look like a gap. */
+.member.missing .halo { fill-opacity: 0.25 }

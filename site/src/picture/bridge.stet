@@ -1,5 +1,6 @@
 // The steelwork.
 import ../rules/frame { Point }
+import ../rules/survey
 import ../session
 import ./girder { Girder }
 import ./layout
@@ -18,7 +19,9 @@ view Member(at: Int) {
   live width = girder.width_for(@plan.strengths[at])
 
   <g
-    class="member"
+    class="member {tint(at)}"
+    class.missing={session.current.beams[at].steel == 0}
+    style.--glow="{glow(at)}%"
     role="button"
     tabindex="0"
     aria-label={@member.name}
@@ -30,6 +33,22 @@ view Member(at: Int) {
     <rect class="halo" y={-@width / 2.0 - 7.0} width={@length} height={@width + 14.0} rx="10"/>
     <Girder beam={session.current.beams[at]} length={@length} full_width={@width} pattern={at}/>
   </g>
+}
+
+fn tint(at: Int) -> HtmlName {
+  match session.lens {
+    :paintwork => "untinted"
+    :load => "band-{survey.band(session.loads[at].percent).name}"
+    :forces => if motion.forces[at] >= 0.0 { "pulled" } else { "squeezed" }
+  }
+}
+
+// How strongly a beam shows its color. The square root lets a light train's forces show.
+fn glow(at: Int) -> Int {
+  if session.lens != :forces { return 100 }
+
+  share = motion.forces[at].abs() / F64(max(1, session.current.strengths[at]))
+  (125.0 * share.sqrt()).to_int_clamped(0, 100)
 }
 
 view Gusset(at: Point) {

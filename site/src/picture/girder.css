@@ -1,7 +1,8 @@
 .outline { fill: none; stroke: var(--ghost); stroke-width: 1; stroke-dasharray: 3 4 }
-.steel { fill: var(--tint, var(--coat)); stroke: #14232b; stroke-width: 1.5; transition: fill 0.25s }
+.steel { fill: color-mix(in srgb, var(--tint, var(--coat)) var(--glow, 100%), #40597c); stroke: #14232b; stroke-width: 1.5 }
 .lattice { fill: none; stroke: #14232b; stroke-width: 1.1; opacity: 0.4 }
-.spots { fill: #ef8f3c; opacity: var(--spots, 1) }
+.spots { fill: #ef8f3c; opacity: var(--blisters, 1) }
+.look-rust .spots { opacity: var(--rust-spots, 1) }
 .dark-spots { fill: #69280f }
 .gloss { stroke: white; stroke-width: 2.5; stroke-linecap: round; stroke-dasharray: 14 26; opacity: 0.85 }
 

@@ -1,18 +1,20 @@
 // One beam, drawn from the origin along the x axis.
 import random
 import ../rules/beam { Beam, full_steel }
-import ../rules/surface { Surface, paint_life }
+import ../rules/surface { paint_life }
 
 pub table Look | label: Str {
   rust         | "Rust"
   scale        | "New steel"
   bare         | "Scraped"
   primer       | "Primer"
+  gap          | "Missing"
   paint        | "Paint"
 }
 
-pub fn look_of(surface: Surface) -> Look {
-  match surface {
+pub fn look_of(beam: Beam) -> Look {
+  if beam.steel == 0 { return :gap }
+  match beam.surface {
     :rusty => :rust
     :mill_scale => :scale
     :bare(_) => :bare
@@ -28,7 +30,7 @@ pub fn width_for(strength: Int) -> F64 { min(20.0, 6.5 + F64(strength).sqrt() / 
 pub view Girder(beam: Beam, length: F64, full_width: F64, pattern: Int) {
   live width = full_width * (0.2 + 0.8 * F64(beam.steel) / F64(full_steel))
 
-  <g class="girder look-{look_of(beam.surface).name}">
+  <g class="girder look-{look_of(beam).name}">
     <rect class="outline" y={-full_width / 2.0} width={length} height={full_width}/>
     if beam.steel > 0 {
       <rect class="steel" y={-@width / 2.0} width={length} height={@width.round_to(2)}/>

@@ -24,6 +24,7 @@ pub live engine_x = engine_position(session.current, @train.vehicles.size, sessi
 live step = ((@engine_x else 0.0) - layout.west_end) / vehicle_length
 live movements = @solver.respond(loading.train_loads(@frame, @train, @step)).movements
 
+pub live forces = loading.forces_at(@frame, @solver, @train, @step)
 pub live joints = List.filled_by(@frame.joints.size, i => bent(@frame.joints[i].at, @movements[i]))
 
 fn engine_position(game: Game, vehicles: Int, progress: F64) -> F64? {

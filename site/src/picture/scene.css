@@ -32,3 +32,19 @@
 
 .shower { --haze: 66%; --clear-sky: 0 }
 .gale { --haze: 50%; --haze-color: #4a6a68; --clear-sky: 0.3; --spray-size: 5; --spray-reach: 240px 150px }
+
+/* The engineer's views fade the scenery to a blueprint, so that only the beams have color. */
+.lens-load, .lens-forces {
+  --zenith: #0c2140;
+  --horizon: #16365e;
+  --lit-cloud: #17345a;
+  --land: #0a1c36;
+  --sea: #0d2646;
+  --stone: #24456e;
+  --ghost: #ffffff88;
+  --haze: 0%;
+  --clear-sky: 0;
+  --blisters: 0;
+}
+
+.lens-forces { --rust-spots: 0 }

@@ -6,6 +6,7 @@ import ./layout
 import ./railway
 import ./scenery
 import ./sky
+import ./tags
 import ./workers
 
 pub view Scene() {
@@ -13,7 +14,7 @@ pub view Scene() {
   live weather = session.current.weather()
 
   <svg
-    class="scene {@light.name} {@weather.name}"
+    class="scene {@light.name} {@weather.name} lens-{session.lens.name}"
     viewBox="0 0 {layout.width} {layout.height}"
     role="group"
     aria-label="The bridge"
@@ -26,5 +27,6 @@ pub view Scene() {
     <scenery.Sea><workers.Crews/></scenery.Sea>
     <sky.Spray/>
     if @weather == :shower { <sky.Rain/> }
+    <tags.Tags/>
   </svg>
 }

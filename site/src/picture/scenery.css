@@ -5,7 +5,7 @@ stop, path, rect { transition: fill 2s, stop-color 2s }
 .cloud { fill: var(--cloud) }
 .far-hills { fill: color-mix(in srgb, var(--land) 35%, var(--sky-low)) }
 .near-hills { fill: color-mix(in srgb, var(--land) 62%, var(--sky-low)) }
-.far-sea { fill: color-mix(in srgb, var(--sea) 50%, var(--sky-low)) }
+.far-sea { fill: color-mix(in srgb, var(--sea) 35%, color-mix(in srgb, var(--sky-top) 60%, var(--sky-low))) }
 .glints { stroke: var(--cloud); stroke-width: 2; stroke-linecap: round; opacity: 0.5 }
 .tower { fill: var(--cloud) }
 .lamp { fill: #ffe08a }

@@ -106,8 +106,8 @@ fn truss_members() -> List<Member> {
     west = east - 1
     members.push(Member { name: "Deck {east}", from: west, to: east })
     if 1 < east < panels {
-      members.push(Member { name: "Brace {east}a", from: west, to: top(east) })
-      members.push(Member { name: "Brace {east}b", from: east, to: top(west) })
+      members.push(Member { name: "Brace {east}a", from: west, to: top(east), is_brace: true })
+      members.push(Member { name: "Brace {east}b", from: east, to: top(west), is_brace: true })
     }
 
     members.push(Member { name: "Top {east}", from: top(west), to: top(east) })

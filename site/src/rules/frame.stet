@@ -9,7 +9,7 @@ pub type Support = free | roller | pin
 pub data Joint { at: Point, support: Support = :free }
 
 // `from` and `to` are positions in the list of joints.
-pub data Member { name: Text, from: Int, to: Int }
+pub data Member { name: Text, from: Int, to: Int, is_brace: Bool = false }
 
 // The first `deck_joints` joints carry the track, from west to east.
 pub data Frame { joints: List<Joint>, members: List<Member>, deck_joints: Size }

@@ -50,8 +50,7 @@ pub fn loads(game: Game) -> List<Load> {
 // Of the beams that have neither paint nor a crew, the one that's nearest its limit.
 pub fn most_urgent(game: Game) -> Int? {
   found = loads(game)
-  List
-    .filled_by(found.size, at => Int(at))
+  game.positions()
     .filter(at => game.beams[at].job is none and not game.beams[at].surface.has_paint())
     .max_by(at => found[at].percent)
 }

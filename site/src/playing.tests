@@ -1,10 +1,24 @@
 // Helpers for the page's tests.
+import json
 import test_tabs { BrowserTab, becomes_true, css, open_tab }
+import ./rules/journal { Journal }
 
 pub fn open_bridge(seed: Int = 1892) -> BrowserTab {
   tab = open_tab("/?bridge={seed}")
   tab.set_frame_rate(4)
   tab
+}
+
+pub fn open_saved(games: Str) -> BrowserTab {
+  tab = open_bridge()
+  tab.store(:local, "games", games)
+  tab.reload()
+  tab
+}
+
+// The first bridge, after this many hours with no orders.
+pub fn open_neglected(hours: Int) -> BrowserTab {
+  open_saved(json.encode([Journal { seed: 1892, hour: hours }]))
 }
 
 pub fn read_text(tab: BrowserTab, selector: Str) -> Text { tab.texts(css(selector)).join(" | ") }

@@ -4,8 +4,10 @@ import ./record { Record }
 import ./rules/crews { Order }
 import ./rules/design { Seed, last_seed }
 import ./rules/game { Game }
+import ./rules/journal { Entry, Journal }
 import ./rules/outlook
 import ./rules/survey
+import ./saves
 
 pub table Pace | label: Str | rate: F64 {
   normal       | "1×"       | 1.0
@@ -25,7 +27,8 @@ const seconds_per_crossing = 5.0
 
 const first_seed = 1892
 
-pub var current = Game(linked_seed() else first_seed)
+var journal = opening_journal()
+pub var current = @journal.replay() else panic("the opening journal was checked")
 
 // How much of this hour has gone, from 0 to 1. Only the picture uses it.
 pub var progress = 0.0
@@ -43,6 +46,25 @@ pub live has_begun = @current.hour > 0 or @progress > 0.0
 
 fn linked_seed() -> Seed? { Seed.of(try (try router.query("bridge")).to_int()) }
 
+fn opening_journal() -> Journal {
+  seed = linked_seed() else saves.latest_seed() else first_seed
+  if saves.find(seed) is some(saved) and saved.replay() is not none {
+    saved
+  } else {
+    Journal { seed }
+  }
+}
+
+fn save() {
+  @journal.hour = @current.hour
+  saves.keep(@journal)
+}
+
+fn note_order(at: Int, order: Order?) {
+  @journal.entries.push(Entry { hour: @current.hour, at, order })
+  save()
+}
+
 pub fn start_again() { start(@current.design.seed) }
 
 pub fn start_new_bridge() {
@@ -53,9 +75,11 @@ pub fn start_new_bridge() {
 // The address names the bridge, so that a friend can be sent the same one.
 fn start(seed: Seed) {
   @current = Game(seed)
+  @journal = Journal { seed }
   @progress = 0.0
   @selected = none
   @is_paused = true
+  save()
   router.replace("?bridge={seed}")
 }
 
@@ -74,9 +98,13 @@ pub fn select_urgent() { @selected = survey.most_urgent(@current) }
 // The panel already shows why an order is refused.
 pub fn send(at: Int, order: Order) {
   @current.send(at, order) catch _ { return }
+  note_order(at, order)
 }
 
-pub fn recall(at: Int) { @current.recall(at) }
+pub fn recall(at: Int) {
+  @current.recall(at)
+  note_order(at, none)
+}
 
 task keep_time {
   run while @is_running
@@ -100,6 +128,7 @@ fn pass_seconds(seconds: F64) {
 fn finish_hour() {
   @progress = 0.0
   @current.advance()
+  save()
   record.offer(Record { trains: @current.carried, bridge: @current.design.name })
 
   // A hold that would close the bridge is too important to miss at speed.

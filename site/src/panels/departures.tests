@@ -1,5 +1,7 @@
 import test_tabs { css }
-import ../playing { give_order, open_bridge, play_until, play_until_stopped, read_text }
+import ../playing {
+  give_order, open_bridge, open_neglected, play_until, play_until_stopped, read_text,
+}
 
 with test_tabs
 
@@ -17,8 +19,8 @@ test "each coming train has its time, its weight and the beam that it works hard
 }
 
 test "a held train stops the clock, and crosses once its beam is replaced" {
-  set_time_limit(120s)
-  tab = open_bridge()
+  tab = open_neglected(80)
+  expect read_text(tab, ".held .verdict").lower_ascii() == "will be held"
   play_until_stopped(tab)
   expect read_text(tab, ".hold-notice")
     == "Coal train held. It would overload Brace 6a. Without new steel, the bridge closes in 12 hours."

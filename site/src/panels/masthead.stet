@@ -35,7 +35,7 @@ action ask_for_new_bridge() {
 
   if session.has_begun and not session.is_closed {
     session.pause()
-    detail = "Your record is kept, but the work on this bridge isn't."
+    detail = "It's still open. Your record is kept, and the next bridge starts from no trains."
     if not await dialog.confirm(
       "Leave this bridge?",
       detail: detail,

@@ -1,0 +1,33 @@
+// A game is saved as the orders that were given. Loading plays them again, so even a journal that
+// was written by hand can only give a game that keeps the rules.
+import json { Json }
+import ./crews { Order }
+import ./design { Seed }
+import ./game { Game }
+
+// An entry with no order is a recall.
+pub data Entry { hour: Int, at: Int, order: Order? }
+
+pub data Journal { seed: Seed, hour: Int = 0, entries: List<Entry> = [] }
+pub Journal is Json
+
+// It's none if the journal has an order that couldn't have been given.
+pub fn Journal.replay(self) -> Game? {
+  var game = Game(@seed)
+  for entry in @entries {
+    run_until(edit game, entry.hour)
+    if entry.hour != game.hour or not (0 <= entry.at < game.beams.size) { return none }
+
+    match entry.order {
+      some(order) => game.send(entry.at, order) catch _ { return none }
+      none => game.recall(entry.at)
+    }
+  }
+
+  run_until(edit game, @hour)
+  game
+}
+
+fn run_until(edit game: Game, hour: Int) {
+  while game.hour < hour and game.line != :closed { game.advance() }
+}

@@ -1,0 +1,33 @@
+import ./helpers { pass }
+
+test "a journal gives back the game that it was kept for" (
+  seed: Seed,
+  moves: List<(u8, u8, Order?)>,
+) {
+  var game = Game(seed), entries = List<Entry>()
+  for (hours, place, order) in moves {
+    pass(edit game, hours % 4)
+    at = Int(place % 6)
+    match order {
+      some(given) => game.send(at, given) catch _ { continue }
+      none => game.recall(at)
+    }
+
+    entries.push(Entry { hour: game.hour, at, order })
+  }
+
+  expect Journal { seed, hour: game.hour, entries }.replay() == game
+}
+
+test "an impossible journal is refused" {
+  rust_painted = Entry { hour: 0, at: 2, order: :paint }
+  no_such_beam = Entry { hour: 0, at: 46, order: :replace }
+  before_the_start = Entry { hour: -1, at: 2, order: :scrape }
+  for entry in [rust_painted, no_such_beam, before_the_start] {
+    expect Journal { seed: 1892, entries: [entry] }.replay() is none
+  }
+}
+
+test "a journal from far in the future stops when the bridge closes" {
+  expect Journal { seed: 1892, hour: Int.max_value() }.replay()?.hour == 94
+}

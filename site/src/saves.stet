@@ -1,0 +1,21 @@
+// The games on the last few bridges. Each has its own, so that a friend's link doesn't replace one.
+import storage
+import ./rules/design { Seed }
+import ./rules/journal { Journal }
+
+const most_kept = 8
+
+// The latest is first.
+live slot = storage.slot("games", List<Journal>())
+
+pub fn latest_seed() -> Seed? { @slot.value.first()?.seed }
+
+pub fn find(seed: Seed) -> Journal? { @slot.value.first_where(journal => journal.seed == seed) }
+
+pub fn keep(journal: Journal) {
+  @slot.change(journals => {
+    journals.retain(other => other.seed != journal.seed)
+    journals.insert(0, copy journal)
+    journals.truncate(most_kept)
+  })
+}

@@ -5,6 +5,7 @@ import ./panels/departures { Departures }
 import ./panels/forecast { Forecast }
 import ./panels/inspector { Inspector }
 import ./panels/masthead { Masthead }
+import ./panels/register { Register }
 import ./panels/roster { Roster }
 import ./panels/stage { Stage }
 import ./session
@@ -13,7 +14,12 @@ view Page() {
   <main class="dark page">
     <Masthead/>
     <div class="desk">
-      <div class="column"><Stage/><Forecast/><Departures/></div>
+      <div class="column">
+        <Stage/>
+        <Forecast/>
+        <Departures/>
+        <Register/>
+      </div>
       <div class="column">
         if session.is_closed { <Closure/> } else { <Roster/> }
         <Inspector/>

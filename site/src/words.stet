@@ -27,7 +27,7 @@ pub fn condition(beam: Beam, exposure: u8) -> Text {
 
   if beam.steel == 0 { return "Rusted through. Only a replacement can help it." }
 
-  daily_loss = (F64(beam.surface.loss(exposure)) * 24.0 / 100.0).to_fixed(1)
+  daily_loss = beam.daily_loss(exposure).to_fixed(1)
   match beam.surface {
     :rusty => "Rusting by {daily_loss}% a day, and faster in bad weather."
     :mill_scale => "New, but rusting by {daily_loss}% a day. It needs all three coats."

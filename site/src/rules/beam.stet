@@ -19,6 +19,11 @@ pub fn Beam.strength(self, when_new: Int) -> Int { when_new * @steel / full_stee
 
 pub fn Beam.steel_percent(self) -> Int { @steel * 100 / full_steel }
 
+// The percent of a new beam's steel that this one loses in a fair day.
+pub fn Beam.daily_loss(self, exposure: u8) -> F64 {
+  F64(min(@steel, Int(@surface.loss(exposure)) * 24) * 100) / F64(full_steel)
+}
+
 pub fn Beam.crew(self) -> Crew? { @job?.crew }
 
 pub fn Beam.is_being_replaced(self) -> Bool { @job is some(job) and job.order == :replace }

@@ -47,3 +47,6 @@
 
 .bar { height: 0.45rem; margin-block: 0.15rem; border-radius: 1rem; background: #0b161c; overflow: hidden }
 .bar > div { height: 100%; background: var(--tint, var(--coat)); transition: width 0.3s }
+
+/* Toasts keep clear of the orders, which are on the right. */
+.toasts { --toasts-inset: auto auto 1rem 1rem }

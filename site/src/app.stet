@@ -1,4 +1,5 @@
 import widgets/dialog
+import widgets/toasts
 import widgets/tooltips
 import ./panels/closure { Closure }
 import ./panels/departures { Departures }
@@ -26,6 +27,7 @@ view Page() {
       </div>
     </div>
     <dialog.ConfirmDialog/>
+    <toasts.ToastList/>
     <tooltips.Tooltips/>
   </main>
 }

@@ -1,5 +1,7 @@
 // The game that's being played, and the clock that drives it.
 import router
+import widgets/toasts
+import ./news
 import ./record { Record }
 import ./rules/crews { Order }
 import ./rules/design { Seed, last_seed }
@@ -36,6 +38,7 @@ pub var progress = 0.0
 pub var selected: Int? = none
 pub var lens = Lens.paintwork
 pub var pace = Pace.normal
+pub var pauses_for_crews = false
 var is_paused = true
 
 pub live loads = survey.loads(@current)
@@ -87,6 +90,8 @@ pub fn toggle_pause() { @is_paused = not @is_paused }
 
 pub fn pause() { @is_paused = true }
 
+pub fn set_pauses_for_crews(is_on: Bool) { @pauses_for_crews = is_on }
+
 pub fn set_pace(chosen: Pace) { @pace = chosen }
 
 pub fn set_lens(chosen: Lens) { @lens = chosen }
@@ -126,13 +131,15 @@ fn pass_seconds(seconds: F64) {
 }
 
 fn finish_hour() {
+  before = copy @current
   @progress = 0.0
   @current.advance()
   save()
   record.offer(Record { trains: @current.carried, bridge: @current.design.name })
+  for setback in news.setbacks(before, @current) { toasts.show(setback, kind: :warning) }
+
+  if @pauses_for_crews and news.has_crew_finished(before, @current) { pause() }
 
   // A hold that would close the bridge is too important to miss at speed.
-  if @current.line == :held(@current.hour) and outlook.release_hour(@current) is none {
-    @is_paused = true
-  }
+  if @current.line == :held(@current.hour) and outlook.release_hour(@current) is none { pause() }
 }

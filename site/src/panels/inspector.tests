@@ -52,6 +52,7 @@ test "rain washes off the paint when the panel said that it would" {
   expect read_text(tab, "#whole-job p") == "Rain at 18:00 will wash off the paint"
   tab.click("Whole job")
   play_until(tab, "19:00")
+  expect tab.is_visible("Rain washed the paint off Post 1.")
   expect read_text(tab, "#condition") == "Primed. It rusts over in 24 hours unless it's painted."
 }
 

@@ -4,3 +4,4 @@ small { grid-area: 2 / 1 / 3 / 3; font-size: 0.8rem }
 .recall { grid-area: 1 / 2; font-size: 0.8rem }
 p { margin: 0.6rem 0 0; font-size: 0.8rem; color: var(--muted-foreground) }
 p strong { color: var(--foreground) }
+label { margin-top: 0.4rem; font-size: 0.8rem }

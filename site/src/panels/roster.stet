@@ -17,6 +17,15 @@ pub view Roster() {
     <p id="spares">
       <strong>{@spares}</strong> ", and one more after {@to_go.with_noun("train", "trains")}"
     </p>
+    <label>
+      <input
+        type="checkbox"
+        role="switch"
+        checked={session.pauses_for_crews}
+        on.change={session.set_pauses_for_crews(checked)}
+      />
+      "Pause when a crew finishes"
+    </label>
   </section>
 }
 

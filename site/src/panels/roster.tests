@@ -1,5 +1,5 @@
 import test_tabs { css }
-import ../playing { give_order, open_bridge, play_until, read_text }
+import ../playing { give_order, open_bridge, play_until, play_until_stopped, read_text }
 
 with test_tabs
 
@@ -52,4 +52,21 @@ test "riveters bring their spare back if they're recalled in time" {
   play_until(tab, "08:00")
   expect not tab.is_visible("Recall Ishbel's riveters")
   expect read_text(tab, "#spares") == "1 spare beam, and one more after 7 trains"
+}
+
+test "the clock can stop by itself when a crew finishes" {
+  tab = open_bridge()
+  tab.click("Pause when a crew finishes")
+  give_order(tab, "Post 1", "Scrape")
+  play_until_stopped(tab)
+  expect read_text(tab, "#clock") == "08:00"
+}
+
+test "a beam that's scraped and then forgotten rusts over, and the player is told" {
+  tab = open_bridge()
+  give_order(tab, "Post 1", "Scrape")
+  play_until(tab, "15:00")
+  expect tab.count(css(".toast")) == 0
+  play_until(tab, "16:00")
+  expect tab.is_visible("Post 1 rusted over before it was primed.")
 }

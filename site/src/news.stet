@@ -1,0 +1,26 @@
+// What happened in an hour that the player would want to know.
+import ./rules/game { Game }
+import ./rules/surface { Surface }
+
+// A sentence for each piece of work that was undone.
+pub fn setbacks(before: Game, after: Game) -> List<Text> {
+  before.positions().filter_map(at => {
+    if before.beams[at].is_being_replaced() { return none }
+    setback(before.beams[at].surface, after.beams[at].surface, after.name_of(at))
+  })
+}
+
+fn setback(before: Surface, after: Surface, name: Str) -> Text? {
+  if after.coats() >= before.coats() { return none }
+  match before {
+    :wet_primer(_) => "Rain washed the primer off {name}."
+    :wet_paint(_) => "Rain washed the paint off {name}."
+    :bare(_) => "{name} rusted over before it was primed."
+    :primed(_) => "{name} rusted over before it was painted."
+    :rusty | :mill_scale | :painted(_) => none
+  }
+}
+
+pub fn has_crew_finished(before: Game, after: Game) -> Bool {
+  before.positions().any(at => before.beams[at].job is not none and after.beams[at].job is none)
+}

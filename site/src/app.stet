@@ -1,6 +1,7 @@
 import widgets/dialog
 import widgets/toasts
 import widgets/tooltips
+import ./keys
 import ./panels/closure { Closure }
 import ./panels/departures { Departures }
 import ./panels/forecast { Forecast }
@@ -12,7 +13,7 @@ import ./panels/stage { Stage }
 import ./session
 
 view Page() {
-  <main class="dark page">
+  <main class="dark page" on.keydown={keys.press(event)}>
     <Masthead/>
     <div class="desk">
       <div class="column">

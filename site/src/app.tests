@@ -44,3 +44,10 @@ test "the signal clears for each train, which is drawn whole and counted once it
   expect tab.count(css(".signal.clear")) == 0 and tab.count(css(".vehicle")) == 0
   expect read_text(tab, "#carried") == "2"
 }
+
+test "the page fits a phone" {
+  tab = open_bridge()
+  tab.resize(360, 740)
+  tab.press("f")
+  expect not tab.overflows_horizontally(css("html"))
+}

@@ -1,5 +1,6 @@
 // The selected beam: its condition, its load, and what can be done about it.
 import ../picture/girder
+import ../rules/game { patience_hours }
 import ../rules/survey
 import ../session
 import ../words
@@ -26,7 +27,9 @@ view Briefing() {
       <strong>"Send riveters"</strong> " when it's too thin to save. Paint puts no steel back."
     </li>
   </ol>
-  <p>"A train that would overload any beam is held. If it waits 12 hours, the bridge closes."</p>
+  <p>
+    "A train that would overload any beam is held. If it waits {patience_hours} hours, the bridge closes."
+  </p>
   <button on.click={session.select_urgent()}>"Find the hardest-worked rust"</button>
 }
 

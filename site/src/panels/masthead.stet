@@ -4,6 +4,7 @@ import widgets/dialog
 import ../record
 import ../session { Pace }
 import ../words
+import ./handbook { Handbook }
 
 pub view Masthead() {
   live game = session.current
@@ -25,6 +26,7 @@ pub view Masthead() {
     </dl>
     <div class="row">
       <ClockControls/>
+      <Handbook/>
       <button class="ghost" on.click={ask_for_new_bridge()}>"New bridge"</button>
     </div>
   </header>

@@ -1,0 +1,29 @@
+// The keyboard's shortcuts.
+import widgets/shortcuts { Command }
+import ./rules/crews { Order }
+import ./session { Lens }
+
+pub type Action = toggle_pause | next_lens | find_urgent | send(Order)
+
+pub const commands: List<Command<Action>> = [
+  Command { id: :toggle_pause, label: "Start or pause", keys: "p" },
+  Command { id: :next_lens, label: "Change the view", keys: "v" },
+  Command { id: :find_urgent, label: "Find the hardest-worked rust", keys: "f" },
+  Command { id: :send(:all_coats), label: "Whole job", keys: "w" },
+  Command { id: :send(:scrape), label: "Scrape", keys: "1" },
+  Command { id: :send(:prime), label: "Prime", keys: "2" },
+  Command { id: :send(:paint), label: "Paint", keys: "3" },
+  Command { id: :send(:replace), label: "Replace", keys: "r" },
+]
+
+var listener = shortcuts.Listener()
+
+pub fn press(key: KeyEvent) {
+  chosen = @listener.press(key, commands) else return
+  match chosen {
+    :toggle_pause => session.toggle_pause()
+    :next_lens => session.set_lens(Lens.all[(Int(session.lens) + 1) % Lens.all.size])
+    :find_urgent => session.select_urgent()
+    :send(order) => if session.selected is some(at) { session.send(at, order) }
+  }
+}

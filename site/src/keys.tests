@@ -1,0 +1,27 @@
+import test_tabs { css, wait }
+import ./playing { open_bridge, read_text }
+
+with test_tabs
+
+test "the game can be played by its keys" {
+  tab = open_bridge()
+  for key in ["f", "w", "f", "1", "v", "p"] { tab.press(key) }
+  expect read_text(tab, ".roster small button") == "Top 8 | Brace 4b"
+  expect tab.count(css(".scene.lens-load")) == 1 and tab.is_visible("Pause")
+}
+
+test "a key gives no order that a button wouldn't" {
+  tab = open_bridge()
+  for key in ["w", "r", "f", "2", "3"] { tab.press(key) }
+  expect tab.count(css(".cradle.aloft")) == 0
+}
+
+test "the handbook stops the clock, and keys give no orders behind it" {
+  tab = open_bridge()
+  for key in ["f", "p"] { tab.press(key) }
+  tab.click("How to play")
+  tab.press("r")
+  wait(10s)
+  tab.click("Back to the bridge")
+  expect read_text(tab, "#clock") == "06:00" and tab.count(css(".cradle.aloft")) == 0
+}

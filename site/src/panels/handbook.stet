@@ -1,0 +1,70 @@
+// The full rules, behind a button.
+import widgets/dialog
+import widgets/shortcuts
+import ../keys
+import ../rules/beam { replacement_hours }
+import ../rules/game { patience_hours, trains_per_spare }
+import ../rules/surface { paint_drying_hours, primer_drying_hours }
+import ../session
+
+pub view Handbook() {
+  var is_open = false
+
+  <button
+    class="ghost"
+    on.click={
+      session.pause()
+      @is_open = true
+    }
+  >
+    "How to play"
+  </button>
+  if @is_open {
+    <dialog.Dialog class="handbook" aria-label="The foreman's handbook" on.close={@is_open = false}>
+      <h2 tabindex="-1" autofocus>"The foreman's handbook"</h2>
+      <Chapters/>
+      <shortcuts.Sheet class="keys" commands={keys.commands}/>
+      <footer>
+        <button class="primary" on.click={@is_open = false}>"Back to the bridge"</button>
+      </footer>
+    </dialog.Dialog>
+  }
+}
+
+view Chapters() {
+  <div class="chapters">
+    <section>
+      <h3>"Load"</h3>
+      <p>
+        "A beam's load is the most that the next four trains would ask of it, as a share of what "
+        "it can bear now. As rust thins it, it can bear less, and it hands some of its force to "
+        "its neighbors. Any beam at 75% or more is tagged in the picture."
+      </p>
+    </section>
+    <section>
+      <h3>"Trains"</h3>
+      <p>
+        "A train that would take any beam over 100% is held at the signal. If it waits "
+        "{patience_hours} hours, the bridge closes. Trains get heavier as the days go by, and "
+        "gales come more often."
+      </p>
+    </section>
+    <section>
+      <h3>"Painters"</h3>
+      <p>
+        "Scrape, prime and paint, in that order. Primer is wet for {primer_drying_hours} hours "
+        "and paint for {paint_drying_hours}, and rain washes either off. Paint stops all loss "
+        "until the spray wears through it. A crew on the whole job waits for its primer to dry, so "
+        "you'll get more done by ordering one coat at a time."
+      </p>
+    </section>
+    <section>
+      <h3>"Riveters"</h3>
+      <p>
+        "Only a replacement brings back strength. It takes {replacement_hours} hours and a spare "
+        "beam, and you earn a spare every {trains_per_spare} trains. After the first hour there's "
+        "a gap, and the rest of the frame carries its load. The new beam still needs its coats."
+      </p>
+    </section>
+  </div>
+}

@@ -43,7 +43,7 @@
 }
 
 .swatch { display: inline-flex; align-items: center; gap: 0.4rem; white-space: nowrap }
-.swatch::before { content: ""; width: 1.1rem; height: 0.55rem; border-radius: 2px; background: var(--tint, var(--coat)) }
+.swatch::before { content: ""; width: 0.8rem; height: 0.55rem; border-radius: 2px; background: var(--tint, var(--coat)) }
 
 .bar { height: 0.45rem; margin-block: 0.15rem; border-radius: 1rem; background: #0b161c; overflow: hidden }
 .bar > div { height: 100%; background: var(--tint, var(--coat)); transition: width 0.3s }

@@ -1,6 +1,6 @@
 .inspector { display: grid; gap: 0.65rem; align-content: start }
-header { display: flex; align-items: center; justify-content: space-between }
-h2 { margin: 0; font: 700 1.25rem var(--font-heading) }
+header { display: flex; align-items: center; gap: 0.75rem }
+h2 { flex: 1; margin: 0; font: 700 1.25rem var(--font-heading) }
 p, ol { margin: 0 }
 ol { display: grid; gap: 0.5rem; padding-left: 1.25rem }
 li { margin: 0 }

@@ -1,4 +1,5 @@
 // The selected beam: its condition, its load, and what can be done about it.
+import icons { Icon }
 import ../picture/girder
 import ../rules/game { patience_hours }
 import ../rules/survey
@@ -6,6 +7,8 @@ import ../session
 import ../words
 import ./beam_link { BeamLink }
 import ./orders { Orders }
+
+const find_label = "Find the hardest-worked rust"
 
 pub view Inspector() {
   <section class="panel inspector" aria-label="Selected beam">
@@ -30,7 +33,7 @@ view Briefing() {
   <p>
     "A train that would overload any beam is held. If it waits {patience_hours} hours, the bridge closes."
   </p>
-  <button on.click={session.select_urgent()}>"Find the hardest-worked rust"</button>
+  <button on.click={session.select_urgent()}>{find_label}</button>
 }
 
 view Report(at: Int) {
@@ -42,6 +45,15 @@ view Report(at: Int) {
   <header class="look-{@look.name}">
     <h2>{@game.name_of(at)}</h2>
     <span class="swatch">{@look.label}</span>
+    <button
+      class="icon small"
+      aria-label={find_label}
+      data-tip={find_label}
+      data-tip-keys="F"
+      on.click={session.select_urgent()}
+    >
+      <Icon name={icons.crosshair}/>
+    </button>
   </header>
   <p id="condition">{words.condition(@beam, @game.design.exposures[at])}</p>
   <div class="gauges">

@@ -18,7 +18,7 @@ test "a corroded beam names those that it hands its load to" {
   expect read_text(tab, "#handover p")
     == "Being thin, it carries 128 kN less than a new one would. These take up the most:"
   expect read_text(tab, "#handover li") == "Brace 6b +84 kN | Deck 6 +60 kN | Post 6 +56 kN"
-  expect read_text(tab, ".gain-tag") == "+84 | +60 | +56"
+  expect read_text(tab, ".gain-tag") == "+60 | +84 | +56"
 
   tab.press_in("Brace 4a", "enter")
   expect tab.count(css("#handover li")) == 0 and tab.count(css(".gain-tag")) == 0

@@ -7,3 +7,8 @@ dl { display: flex; gap: 2rem; margin: 0 }
 dl div { display: block }
 dd { margin: 0; font: 700 1.6rem/1.1 var(--font-heading); font-variant-numeric: tabular-nums lining-nums }
 .play { min-width: 6.5rem }
+
+@media (width < 40rem) {
+  .row { --gap: 0.25rem; --spacing: 3px; font-size: 0.8rem }
+  .play { min-width: 5.5rem }
+}

@@ -1,3 +1,3 @@
-.register { --background: var(--card); --spacing: 3px }
-h2 { margin: 0 0 0.4rem }
+.register { --spacing: 3px; background: none }
+h2 { margin: 0 0 0.4rem; text-wrap: wrap }
 strong { color: var(--tint) }

@@ -27,9 +27,9 @@ pub view Register() {
   live columns = [
     column("name", "Beam"),
     column("look", "Surface"),
+    column("load", "Load", numeric: true),
     column("steel", "Steel", numeric: true),
     column("daily_loss", "Loss a day", numeric: true),
-    column("load", "Load", numeric: true),
   ]
   live table =
     data_table.table(@rows, row => row.name, @columns, default_sort: "-load", is_paged: false)

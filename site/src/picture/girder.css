@@ -2,7 +2,7 @@
 .steel { fill: color-mix(in srgb, var(--tint, var(--coat)) var(--glow, 100%), #40597c); stroke: #14232b; stroke-width: 1.5 }
 .lattice { fill: none; stroke: #14232b; stroke-width: 1.1; opacity: 0.4 }
 .spots { fill: #ef8f3c; opacity: var(--blisters, 1) }
-.look-rust .spots { opacity: var(--rust-spots, 1) }
+.look-rust .dark-spots { opacity: var(--rust-spots, 1) }
 .dark-spots { fill: #69280f }
 .gloss { stroke: white; stroke-width: 2.5; stroke-linecap: round; stroke-dasharray: 14 26; opacity: 0.85 }
 

@@ -1,42 +1,35 @@
-// The figures that are pinned to beams.
-import ../rules/survey
-import ../session
+// The figures that are pinned to beams. Each beam has room for one, and its load comes first.
+import ../rules/survey { Band }
+import ../session { Lens }
 import ./layout
+
+table shows_load(lens: Lens, band: Band) -> Bool {
+  :load      | _                               => true
+  :paintwork | :strained or :critical or :over => true
+  _          | _                               => false
+}
 
 pub view Tags() {
   <g aria-hidden="true">
     for at, load in session.loads key at {
       band = survey.band(load.percent)
-      if session.lens == :load or (session.lens == :paintwork and band is not :easy | :working) {
-        <Tag at={at} share={load_share(at)} class="load-tag band-{band.name}">
-          "{load.percent}%"
-        </Tag>
-      }
-    }
-    if session.lens == :paintwork and session.handover is some(handover) {
-      for taker in handover.takers {
-        <Tag at={taker.at} share={gain_share(taker.at)} class="gain-tag">
-          "+{taker.extra_force}"
-        </Tag>
+      if shows_load(session.lens, band) {
+        <Tag at={at} class="load-tag band-{band.name}">"{load.percent}%"</Tag>
+      } else if session.handover?.extra_force_on(at) is some(extra) {
+        <Tag at={at} class="gain-tag">"+{extra}"</Tag>
       }
     }
   </g>
 }
 
-// Braces cross at their middles, so their figures go lower down.
-fn load_share(at: Int) -> F64 {
-  if session.current.design.frame.members[at].is_brace { 0.28 } else { 0.55 }
-}
+view Tag(at: Int, children: view(), ...g) {
+  live frame = session.current.design.frame
 
-fn gain_share(at: Int) -> F64 {
-  if session.current.design.frame.members[at].is_brace { 0.72 } else { 0.2 }
-}
+  // Braces cross at their middles, so their tags go lower down.
+  live share = if @frame.members[at].is_brace { 0.28 } else { 0.55 }
 
-view Tag(at: Int, share: F64, children: view(), ...g) {
-  live place = layout.along(session.current.design.frame, at, share)
-
-  <g transform={layout.move_to(@place)} on.click={session.select(at)} ...>
-    <rect x="-22" y="-11" width="44" height="22" rx="11"/>
+  <g transform={layout.move_to(layout.along(@frame, at, @share))} on.click={session.select(at)} ...>
+    <rect x="-23" y="-11" width="46" height="22" rx="11"/>
     <text y="5">children()</text>
   </g>
 }

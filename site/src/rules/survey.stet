@@ -72,6 +72,10 @@ pub data Taker { key at: Int, extra_force: Int }
 // How much less a beam carries than if it were new, and the three beams that gain the most.
 pub data Handover { shed: Int, takers: List<Taker> }
 
+pub fn Handover.extra_force_on(self, at: Int) -> Int? {
+  @takers.first_where(taker => taker.at == at)?.extra_force
+}
+
 // A smaller gain than this may be only rounding.
 const least_gain = 2
 

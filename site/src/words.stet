@@ -64,6 +64,7 @@ pub fn outcome(expected: Outcome) -> Text {
     :rusted_over(hour) => "It will rust over at {clock(hour)}, while rain stops work"
     :replaced(hour, false) => "In by {clock(hour)}. Trains can still cross"
     :replaced(hour, true) => "In by {clock(hour)}. A train will have to wait"
+    :too_late(hour) => "The bridge would still close at {clock(hour)}"
   }
 }
 

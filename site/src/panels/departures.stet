@@ -6,19 +6,27 @@ import ../words
 import ./beam_link { BeamLink }
 
 pub view Departures() {
+  live coming = outlook.departures(session.current)
+
   <ol class="departures" aria-label="Coming trains">
-    for place, departure in outlook.departures(session.current) key place {
-      <Ticket departure={departure} is_next={place == 0}/>
+    for place, departure in @coming key place {
+      <Ticket
+        departure={departure}
+        is_next={place == 0}
+        is_behind_hold={@coming[..place].any(earlier => earlier.is_held())}
+      />
     }
   </ol>
 }
 
-view Ticket(departure: Departure, is_next: Bool) {
+view Ticket(departure: Departure, is_next: Bool, is_behind_hold: Bool) {
   live verdict = match session.current.line {
     :closed => "Canceled"
     :crossing if is_next => "Crossing"
     :held(_) if is_next => "Held"
-    else => if departure.is_held() { "Will be held" } else { "Can cross" }
+    _ if is_behind_hold => "Delayed"
+    _ if departure.is_held() => "Will be held"
+    else => "Can cross"
   }
 
   <li class="panel band-{survey.band(departure.percent).name}" class.held={departure.is_held()}>

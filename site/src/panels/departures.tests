@@ -23,7 +23,8 @@ test "a held train stops the clock, and crosses once its beam is replaced" {
   expect read_text(tab, ".held .verdict").lower_ascii() == "will be held"
   play_until_stopped(tab)
   expect read_text(tab, ".hold-notice")
-    == "Coal train held. It would overload Brace 6a. Without new steel, the bridge closes in 12 hours."
+    == "Coal train held. It would overload Brace 6a. The bridge closes in 12 hours, and a replacement takes 5."
+  expect read_text(tab, ".verdict").lower_ascii() == "held | delayed | delayed | delayed"
   expect read_text(tab, ".held:first-child small") == "Loads Brace 6a to 106%"
   expect tab.count(css(".signal.clear")) == 0 and read_text(tab, "#carried") == "27"
 
@@ -44,4 +45,13 @@ test "cutting out a beam that's needed holds a train, as the button warned" {
   expect read_text(tab, "#carried") == "0" and read_text(tab, ".hold-notice button") == "Top 1"
   play_until(tab, "12:00")
   expect read_text(tab, "#carried") == "1"
+}
+
+test "a replacement that can't be finished in time says so" {
+  tab = open_neglected(90)
+  tab.press("f")
+  expect read_text(tab, "#replacement p") == "The bridge would still close at 04:00"
+  expect read_text(tab, ".hold-notice button") == "Brace 6a | Brace 6b"
+  expect read_text(tab, ".hold-notice").contains("closes in 4 hours")
+  expect read_text(tab, ".load-tag.band-over") == "117% | 105%"
 }

@@ -1,5 +1,6 @@
 // Says why a train is at the signal, and how long there is to put that right.
 import icons { Icon }
+import ../rules/beam { replacement_hours }
 import ../rules/game { patience_hours }
 import ../rules/outlook
 import ../session
@@ -27,7 +28,8 @@ pub view HoldNotice() {
       if outlook.release_hour(@game) is some(hour) {
         ". It will be able to cross at {words.clock(hour)}."
       } else {
-        ". Without new steel, the bridge closes in {words.hours(since + patience_hours - @game.hour)}."
+        ". The bridge closes in {words.hours(since + patience_hours - @game.hour)}, "
+        "and a replacement takes {replacement_hours}."
       }
     </p>
   </div>

@@ -50,28 +50,28 @@ pub type Outcome =
   | washed_off(hour: Int, coat: Coat)
   | rusted_over(hour: Int)
   | replaced(hour: Int, holds_train: Bool)
+  | too_late(closing_hour: Int)
 
 pub fn Outcome.is_setback(self) -> Bool {
-  self is :washed_off(_, _) | :rusted_over(_) | :replaced(_, true)
+  self is :washed_off(_, _) | :rusted_over(_) | :replaced(_, true) | :too_late(_)
 }
 
 // It's none if the order would be refused.
 pub fn of_order(game: Game, at: Int, order: Order) -> Outcome? {
   var trial = copy game
   trial.send(at, order) catch _ { return none }
-  if order != :replace { return of_painting(trial, at) }
-
-  done = game.hour + replacement_hours
-  :replaced(done, holds_train_before(trial, done))
+  if order == :replace { of_replacing(trial) } else { of_painting(trial, at) }
 }
 
-fn holds_train_before(take game: Game, hour: Int) -> Bool {
-  for _ in game.hour + 1..hour {
+fn of_replacing(take game: Game) -> Outcome {
+  var holds_train = false
+  for _ in 0..replacement_hours {
     game.advance()
-    if game.line is :held(_) | :closed { return true }
+    if game.line == :closed { return :too_late(game.hour) }
+    if game.line is :held(_) { holds_train = true }
   }
 
-  false
+  :replaced(game.hour, holds_train)
 }
 
 fn of_painting(game: Game, at: Int) -> Outcome {

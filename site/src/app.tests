@@ -1,5 +1,5 @@
 import test_tabs { css, open_tab, wait }
-import ./playing { open_bridge, play_until, read_text }
+import ./playing { open_bridge, open_neglected, play_until, read_text }
 
 with test_tabs
 
@@ -50,4 +50,17 @@ test "the page fits a phone" {
   tab.resize(360, 740)
   tab.press("f")
   expect not tab.overflows_horizontally(css("html"))
+}
+
+test "a coal train crosses a rusty bridge at the screen's own frame rate" {
+  tab = open_neglected(69)
+  tab.set_frame_rate(60)
+  for key in ["f", "w", "p"] { tab.press(key) }
+  wait(7500ms)
+  expect read_text(tab, "#carried") == "24"
+}
+
+test "random presses break nothing, at the start, in a hold or after the end" {
+  set_time_limit(120s)
+  open_neglected(each(0, 82, 94)).run_random_steps(40)
 }

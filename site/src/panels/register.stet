@@ -23,6 +23,7 @@ fn row_for(at: Int) -> Row {
 }
 
 pub view Register() {
+  var query = data_table.Query { page_size: 10 }
   live rows = session.current.positions().map(row_for)
   live columns = [
     column("name", "Beam"),
@@ -31,12 +32,18 @@ pub view Register() {
     column("steel", "Steel", numeric: true),
     column("daily_loss", "Loss a day", numeric: true),
   ]
-  live table =
-    data_table.table(@rows, row => row.name, @columns, default_sort: "-load", is_paged: false)
+  live table = data_table.table(
+    @rows,
+    row => row.name,
+    @columns,
+    @query,
+    default_sort: "-load",
+    on.query: @query = value,
+  )
 
   <section class="panel register">
     <h2 class="caption">"Every beam, under the worst of those four trains"</h2>
-    <data_table.Table table={@table} label="Beams" cards={false} style.max-height="19rem">
+    <data_table.Table table={@table} label="Beams" cards={false}>
       view cell(row, field) {
         match field {
           "name" => <BeamLink at={row.at}/>
@@ -47,5 +54,6 @@ pub view Register() {
         }
       }
     </data_table.Table>
+    <data_table.Footer table={@table}/>
   </section>
 }

@@ -57,3 +57,12 @@ test "no force between two steps is greater than the peak" (seed: Seed, tenths: 
     expect force.abs() <= F64(peaks[i]) + 0.5
   }
 }
+
+test "the forces can be worked out however many beams are missing" (seed: Seed, gaps: u64) {
+  design = Design(seed)
+  strengths = List.filled_by(design.strengths.size, i => {
+    if (gaps >> i) & 1 == 1 { 0 } else { design.strengths[i] }
+  })
+
+  expect loading.peak_forces(design.frame, strengths, trains.numbered(seed, 3)).sum() > 0
+}

@@ -42,6 +42,7 @@ pub type Game {
   claim if @line is :held(_) | :closed {
     any i, force in @forces { force > @strengths[i] }
   }
+  claim if @line is :due(due_hour) { @hour < due_hour <= @hour + hours_between_trains }
   // Those figures are always for the steel that's there now, and for the train that's next.
   claim every i, beam in @beams {
     @strengths[i] == @design.strengths[i] * beam.steel / full_steel
@@ -144,6 +145,11 @@ pub fn Game.advance(edit self) {
   claim every i, before in old @beams { keeps_steel_rules(before, @beams[i]) }
   claim every i, before in old @beams { keeps_coat_rules(before, @beams[i]) }
   claim @carried == old @carried + (if old @line == :crossing { 1 } else { 0 })
+
+  // A train that's due is never put off, so it's either let across or held.
+  claim if @line is :due(_) { @line == old @line or old @line == :crossing }
+
+  // The bridge closes only after a long hold, and then for good.
   claim if old @line == :closed { identical(self, old self) }
   claim if @line == :closed and old @line != :closed {
     old @line is :held(since) and @hour - since >= patience_hours

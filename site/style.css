@@ -5,13 +5,17 @@
 :root {
   --font-heading: "Rockwell", "Iowan Old Style", Georgia, "DejaVu Serif", serif;
   --radius: 8px;
+}
+
+/* The page is always dark, so that the picture stands out. */
+:root:has(.dark) {
   --background: #0f1c24;
   --card: #172932;
   --popover: #172932;
   --border: #2c434e;
   --muted: #243c48;
   --secondary: #2b4755;
-  --accent: #345565;
+  --accent: #2f4d5c;
   --foreground: #f3eee0;
   --muted-foreground: #a9bcc3;
 }
@@ -19,7 +23,7 @@
 /* The picture, the legend and the panels share these colors. */
 .look-rust { --coat: #bd5522 }
 .look-scale { --coat: #5f6b94 }
-.look-bare { --coat: #dde3e6 }
+.look-bare { --coat: #c3ccd1 }
 .look-primer { --coat: #f1cf45 }
 .look-paint { --coat: #2fa58d }
 .band-easy { --tint: #5fa3cc }

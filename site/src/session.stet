@@ -32,7 +32,7 @@ const first_seed = 1892
 var journal = opening_journal()
 pub var current = @journal.replay() else panic("the opening journal was checked")
 
-// How much of this hour has gone, from 0 to 1. Only the picture uses it.
+// How much of this hour has gone, from 0 to 1. The rules know only whole hours.
 pub var progress = 0.0
 
 pub var selected: Int? = none
@@ -96,7 +96,7 @@ pub fn set_pace(chosen: Pace) { @pace = chosen }
 
 pub fn set_lens(chosen: Lens) { @lens = chosen }
 
-pub fn select(at: Int?) { @selected = at }
+pub fn select(at: Int) { @selected = at }
 
 pub fn select_urgent() { @selected = survey.most_urgent(@current) }
 

@@ -6,6 +6,6 @@ small, .tonnes { color: var(--muted-foreground) }
 .held { border-color: var(--tint); background: #3a1f2a }
 .held .verdict { color: #ffa3ad }
 
-@media (width < 46rem) {
+@media (width < 52rem) or (62rem <= width < 74rem) {
   .departures { grid-template-columns: repeat(2, minmax(0, 1fr)) }
 }

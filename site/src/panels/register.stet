@@ -54,6 +54,6 @@ pub view Register() {
         }
       }
     </data_table.Table>
-    <data_table.Footer table={@table}/>
+    <div class="pages"><data_table.Footer table={@table}/></div>
   </section>
 }

@@ -29,6 +29,7 @@ view Member(at: Int) {
     transform={layout.lay_along(motion.joints[@member.from], motion.joints[@member.to])}
     on.click={session.select(at)}
     on.keydown.enter={session.select(at)}
+    on.keydown.space.prevent={session.select(at)}
   >
     <rect class="halo" y={-@width / 2.0 - 7.0} width={@length} height={@width + 14.0} rx="10"/>
     <Girder beam={session.current.beams[at]} length={@length} full_width={@width} pattern={at}/>

@@ -28,7 +28,12 @@ view Tag(at: Int, children: view(), ...g) {
   // Braces cross at their middles, so their tags go lower down.
   live share = if @frame.members[at].is_brace { 0.28 } else { 0.55 }
 
-  <g transform={layout.move_to(layout.along(@frame, at, @share))} on.click={session.select(at)} ...>
+  <g
+    role="presentation"
+    transform={layout.move_to(layout.along(@frame, at, @share))}
+    on.click={session.select(at)}
+    ...
+  >
     <rect x="-23" y="-11" width="46" height="22" rx="11"/>
     <text y="5">children()</text>
   </g>

@@ -83,6 +83,7 @@ pub fn handover(game: Game, at: Int) -> Handover {
   var renewed = game.strengths
   renewed[at] = game.design.strengths[at]
   (now, if_new) = (worst_forces(game, game.strengths), worst_forces(game, renewed))
+  if now[at] == if_new[at] { return Handover { shed: 0, takers: [] } }
 
   var takers = List.filled_by(now.size, i => Taker { at: i, extra_force: now[i] - if_new[i] })
   takers.retain(taker => taker.extra_force >= least_gain)

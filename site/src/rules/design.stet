@@ -43,7 +43,7 @@ pub fn Design.new(seed: Seed) -> Design {
   name = "{pick(name_starts, edit rng)}{pick(name_ends, edit rng)} {pick(waters, edit rng)}"
   form = Form.all[seed % Form.all.size]
   frame = shape(form, edit rng)
-  strengths = size_members(frame, trains.numbered(seed, 3), edit rng)
+  strengths = size_members(frame, trains.first_coal_train(seed), edit rng)
   exposures = frame.members.map(member => exposure(frame, member, edit rng))
   Design { seed, name, form, frame, strengths, exposures }
 }

@@ -92,3 +92,9 @@ test "a bridge that's left alone carries trains for a day, and closes within ten
   pass(edit game, 9 * 24)
   expect game.line == :closed
 }
+
+test "bridges whose rust all leans on one beam get their first day too" {
+  var game = Game(each(1996, 2069, 2446, 4382, 4519, 4803, 6632, 6807, 7911, 9232))
+  pass(edit game, 23)
+  expect game.carried == 8
+}

@@ -26,6 +26,8 @@ pub fn numbered(seed: Int, number: Int) -> Train {
   Train { service, vehicles: vehicles.map(tonnes => tonnes + tonnes * number / doubling_train) }
 }
 
+pub fn first_coal_train(seed: Int) -> Train { numbered(seed, Int(Service.coal)) }
+
 pub fn Train.tonnes(self) -> Int { @vehicles.sum() }
 
 test "the services take turns" (seed: u16) {

@@ -5,7 +5,7 @@ with test_tabs
 
 test "a reload finds the game where it was, with the clock stopped" {
   tab = open_bridge()
-  give_order(tab, "Deck 2", "Scrape")
+  give_order(tab, "Deck 2", "Whole job")
   give_order(tab, "Post 1", "Whole job")
   tab.click("Recall Morag's painters")
   play_until(tab, "09:00")

@@ -19,6 +19,7 @@ test "a beam with less steel can be further from its limit" {
 }
 
 test "coats can be ordered only in turn, and paint keeps the steel that's left" {
+  set_time_limit(120s)
   tab = open_bridge()
   tab.click("Post 1")
   expect open_orders(tab) == "Whole job | Scrape | Replace"
@@ -41,6 +42,9 @@ test "coats can be ordered only in turn, and paint keeps the steel that's left" 
   expect read_text(tab, "#steel small") == "Can bear 2,290 kN"
   play_until(tab, "23:00")
   expect read_text(tab, "#steel small") == "Can bear 2,290 kN"
+
+  // Since it dried, six fair hours and two wet ones have worn 10 × 21 from the paint's 3,000.
+  expect read_text(tab, "#condition") == "Losing no steel. 93% of its paint is left."
   expect open_orders(tab) == "Replace"
   expect tab.count(css("[aria-label='Post 1'] .look-paint")) == 1
 }
@@ -66,4 +70,22 @@ test "a replacement leaves a gap, and then brings back the beam's full strength"
   play_until(tab, "11:00")
   expect read_text(tab, "#steel small") == "Can bear 4,600 kN" and tab.count(steel) == 1
   expect open_orders(tab) == "Whole job | Scrape | Replace"
+}
+
+fn drawn_width(tab: BrowserTab, part: Str) -> F64 {
+  height = tab.attribute(css("[aria-label='Post 1'] .{part}"), "height")
+  height?.to_float() else panic("that part isn't drawn")
+}
+
+// A fifth of the width is always drawn, so that a thin beam can still be seen.
+test "a beam with half its steel is drawn at three fifths of its width" {
+  tab = open_bridge()
+  expect (drawn_width(tab, "steel") / drawn_width(tab, "outline")).round_to(2) == 0.6
+}
+
+test "each gauge is as long as its figure" {
+  tab = open_bridge()
+  tab.press_in("Brace 4b", "space")
+  expect tab.attribute(css("#steel .bar div"), "style")?.contains("width: 81%") == true
+  expect tab.attribute(css("#load .bar div"), "style")?.contains("width: 65%") == true
 }

@@ -32,7 +32,8 @@ fn has_grace(design: Design, beams: [Beam]) -> Bool {
   true
 }
 
-fn strength_after_grace(design: Design, at: Int, take beam: Beam) -> Int {
+fn strength_after_grace(design: Design, at: Int, start: Beam) -> Int {
+  var beam = start
   for hour in 0..grace_hours {
     beam = beam.after_hour(design.exposures[at], weather.at(design.seed, hour))
   }

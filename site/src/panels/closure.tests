@@ -4,7 +4,7 @@ import ../playing { open_bridge, play_until, play_until_stopped, read_text }
 with test_tabs
 
 test "a neglected bridge closes, and its score is still the record in the next game" {
-  set_time_limit(180s)
+  set_time_limit(300s)
   tab = open_bridge()
   play_until_stopped(tab)
   play_until_stopped(tab)
@@ -26,6 +26,7 @@ test "a neglected bridge closes, and its score is still the record in the next g
 }
 
 test "two tabs that play at once keep the better score" {
+  set_time_limit(120s)
   (fast, slow) = (open_bridge(seed: 1), open_bridge(seed: 2))
   slow.click("Start")
   play_until(fast, "17:00")

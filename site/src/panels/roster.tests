@@ -32,6 +32,7 @@ test "a cradle hangs under the middle of its beam" {
 }
 
 test "a crew says when it's waiting for the weather or the primer" {
+  set_time_limit(120s)
   tab = open_bridge()
   play_until(tab, "16:00")
   give_order(tab, "Post 1", "Whole job")

@@ -1,4 +1,7 @@
 // One bridge's life, an hour at a time: the trains, the signal, and the orders to the crews.
+//
+// The claims spell out the figures that players are promised, so that a slip in a constant can't
+// change both the code and what's claimed of it.
 import ./beam { Beam, full_steel, keeps_coat_rules, keeps_steel_rules, suits }
 import ./crews { Activity, Crew, Order, Trade }
 import ./design { Design, Seed }
@@ -43,6 +46,8 @@ pub type Game {
     any i, force in @forces { force > @strengths[i] }
   }
   claim if @line is :due(due_hour) { @hour < due_hour <= @hour + hours_between_trains }
+  // No train is still waiting after 12 hours.
+  claim if @line is :held(since) { since <= @hour < since + 12 }
   // Those figures are always for the steel that's there now, and for the train that's next.
   claim every i, beam in @beams {
     @strengths[i] == @design.strengths[i] * beam.steel / full_steel
@@ -53,6 +58,18 @@ pub type Game {
     every j, other in @beams { i == j or one.crew() is none or one.crew() != other.crew() }
   }
   claim @spares >= 0
+  // A closed bridge never changes again, and a game never moves to another bridge.
+  claim every method {
+    if old @line == :closed { identical(self, old self) }
+  }
+  claim every method { identical(@design, old @design) }
+  // No order touches the clock, the signal, the score or the metal.
+  claim every method except [advance] {
+    @hour == old @hour
+      and @line == old @line
+      and @carried == old @carried
+      and is_same_metal(old @beams, @beams)
+  }
 
 fn strengths_of(design: Design, beams: [Beam]) -> List<Int> {
   List.filled_by(beams.size, i => beams[i].strength(design.strengths[i]))
@@ -118,7 +135,6 @@ spec fn is_same_metal(before: [Beam], after: [Beam]) -> Bool {
 // Sends a free crew to a beam, or fails with a Refusal.
 pub fn Game.send(edit self, at: Int, order: Order) {
   claim if fails { identical(self, old self) }
-  claim is_same_metal(old @beams, @beams) and @carried == old @carried
 
   if @refusal(at, order) is some(reason) { fail reason }
   crew = @free_crew(order.trade) else fail Refusal.no_crew
@@ -132,8 +148,6 @@ pub fn Game.can_recall(self, at: Int) -> Bool {
 }
 
 pub fn Game.recall(edit self, at: Int) {
-  claim is_same_metal(old @beams, @beams) and @carried == old @carried
-
   if not @can_recall(at) { return }
   if @beams[at].is_being_replaced() { @spares += 1 }
   @beams[at].dismiss()
@@ -145,14 +159,17 @@ pub fn Game.advance(edit self) {
   claim every i, before in old @beams { keeps_steel_rules(before, @beams[i]) }
   claim every i, before in old @beams { keeps_coat_rules(before, @beams[i]) }
   claim @carried == old @carried + (if old @line == :crossing { 1 } else { 0 })
+  claim if old @line != :closed { @hour == old @hour + 1 }
 
-  // A train that's due is never put off, so it's either let across or held.
+  // A crossing lasts an hour. A train that's due is never put off, and never goes early.
+  claim if old @line == :crossing { @line == :due(@hour + 2) }
   claim if @line is :due(_) { @line == old @line or old @line == :crossing }
+  claim if old @line is :due(due_hour) and @hour < due_hour { @line == old @line }
 
-  // The bridge closes only after a long hold, and then for good.
-  claim if old @line == :closed { identical(self, old self) }
+  // A hold is timed from the hour when its train was due, and only its 12th closes the bridge.
+  claim if @line is :held(since) { old @line == :held(since) or old @line == :due(since) }
   claim if @line == :closed and old @line != :closed {
-    old @line is :held(since) and @hour - since >= patience_hours
+    old @line is :held(since) and @hour == since + 12
   }
 
   if @line == :closed { return }

@@ -41,6 +41,35 @@ test "the bridge closes for good once a train has been held for twelve hours" {
   expect game.send(0, :replace) fails Refusal.closed
 }
 
+test "sending and recalling crews buys a held train no more time" {
+  var game = sound_except("Top 1", Beam(500, :rusty))
+  at = find(game, "Top 1")
+  for _ in 0..12 {
+    pass(edit game, 1)
+    for order in [Order.scrape, :replace] {
+      game.send(at, order)
+      game.recall(at)
+    }
+
+    expect game.line == :held(1)
+  }
+
+  pass(edit game, 1)
+  expect game.line == :closed
+}
+
+test "a crew that's out when the bridge closes can't be recalled" {
+  var game = sound_except("Top 1", Beam(500, :rusty))
+  at = find(game, "Top 1")
+  pass(edit game, 12)
+  game.send(at, :all_coats)
+  expect game.can_recall(at)
+  pass(edit game, 1)
+  expect game.line == :closed and not game.can_recall(at)
+  game.recall(at)
+  expect game.place_of(:morag) == at
+}
+
 test "a replacement releases a held train, even in the last hour" {
   var game = sound_except("Top 1", Beam(500, :rusty))
   pass(edit game, 8)

@@ -57,6 +57,10 @@ pub type Game {
   claim every i, one in @beams {
     every j, other in @beams { i == j or one.crew() is none or one.crew() != other.crew() }
   }
+  // Only the riveters replace a beam, and they do nothing else.
+  claim every beam in @beams {
+    if beam.job is some(job) { (job.crew.trade == :riveters) == (job.order == :replace) }
+  }
   claim @spares >= 0
   // A closed bridge never changes again, and a game never moves to another bridge.
   claim every method {
@@ -87,6 +91,8 @@ pub fn Game.new(seed: Seed) -> Game {
 // A game that starts with its beams in this condition.
 pub fn Game.of(design: Design, beams: [Beam]) -> Game {
   require beams.size == design.strengths.size and beams.all(beam => beam.job is none)
+  claim identical(result.design, design) and result.beams == beams
+  claim result.hour == 0 and result.line == :due(1) and result.carried == 0 and result.spares == 2
 
   strengths = strengths_of(design, beams)
   Game { design, beams, strengths, forces: forces_of(design, strengths, 0) }
@@ -132,9 +138,32 @@ spec fn is_same_metal(before: [Beam], after: [Beam]) -> Bool {
   }
 }
 
+spec fn differs_only_at(at: Int, before: [Beam], after: [Beam]) -> Bool {
+  after.size == before.size and every i, beam in before { i == at or after[i] == beam }
+}
+
 // Sends a free crew to a beam, or fails with a Refusal.
 pub fn Game.send(edit self, at: Int, order: Order) {
+  spec has_crew = any crew: Crew {
+    crew.trade == order.trade and every beam in old @beams { beam.crew() != crew }
+  }
+
+  spec is_wanted =
+    old @beams.get(at) is some(beam) and beam.job is none and suits(order, beam.surface)
+  spec cost = if order == :replace { 1 } else { 0 }
+
+  // An order is refused only for a reason, and just when the page has disabled its button.
+  claim succeeds == (old @line != :closed and is_wanted and has_crew and old @spares >= cost)
+  claim succeeds == (old @refusal(at, order) is none)
   claim if fails { identical(self, old self) }
+
+  // The job starts from nothing, and a replacement uses one spare.
+  claim differs_only_at(at, old @beams, @beams)
+  claim if succeeds {
+    @beams[at].job is some(job) and job.order == order and job.hours_worked == 0
+  }
+
+  claim if succeeds { @spares == old @spares - cost }
 
   if @refusal(at, order) is some(reason) { fail reason }
   crew = @free_crew(order.trade) else fail Refusal.no_crew
@@ -144,10 +173,23 @@ pub fn Game.send(edit self, at: Int, order: Order) {
 
 // Riveters can't leave a gap in the bridge.
 pub fn Game.can_recall(self, at: Int) -> Bool {
+  claim result
+    == (@line != :closed
+      and @beams[at].job is some(job)
+      and (job.order != :replace or job.hours_worked == 0))
+
   @line != :closed and @beams[at].job is not none and not @beams[at].is_cut_out()
 }
 
 pub fn Game.recall(edit self, at: Int) {
+  claim if old @can_recall(at) { @beams[at].job is none } else { identical(self, old self) }
+  claim differs_only_at(at, old @beams, @beams)
+
+  // Riveters bring their spare back.
+  claim if old @can_recall(at) {
+    @spares == old @spares + (if old @beams[at].job?.order == :replace { 1 } else { 0 })
+  }
+
   if not @can_recall(at) { return }
   if @beams[at].is_being_replaced() { @spares += 1 }
   @beams[at].dismiss()
@@ -160,6 +202,7 @@ pub fn Game.advance(edit self) {
   claim every i, before in old @beams { keeps_coat_rules(before, @beams[i]) }
   claim @carried == old @carried + (if old @line == :crossing { 1 } else { 0 })
   claim if old @line != :closed { @hour == old @hour + 1 }
+  claim @spares == old @spares + (if @carried > old @carried and @carried % 8 == 0 { 1 } else { 0 })
 
   // A crossing lasts an hour. A train that's due is never put off, and never goes early.
   claim if old @line == :crossing { @line == :due(@hour + 2) }

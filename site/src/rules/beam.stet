@@ -1,5 +1,6 @@
 // The condition of one beam. Only the functions here can change its steel or its surface.
 import ./crews { Activity, Crew, Job, Order }
+import ./promises { keeps_coat_rules, keeps_steel_rules }
 import ./surface { Surface }
 import ./weather { Weather }
 
@@ -11,6 +12,10 @@ pub type Steel = Int where 0 <= it <= full_steel
 pub const replacement_hours = 5
 
 pub type Beam { pub readonly steel: Steel, pub readonly surface: Surface, pub readonly job: Job? }
+  // A beam that has been cut out has no steel.
+  claim if @job is some(job) and job.order == :replace and job.hours_worked > 0 {
+    @steel == 0 and job.hours_worked < 5
+  }
 
 pub fn Beam.new(steel: Steel, surface: Surface) -> Beam { Beam { steel, surface, job: none } }
 
@@ -62,22 +67,6 @@ pub fn Beam.dismiss(edit self) { @job = none }
 
 pub fn spray(exposure: u8, weather: Weather) -> u16 { u16(exposure) * u16(weather.spray) }
 
-// Only a replacement brings steel back, and paint keeps what there is.
-pub spec fn keeps_steel_rules(before: Beam, after: Beam) -> Bool {
-  before.is_being_replaced()
-    or (if before.surface.has_paint() {
-      after.steel == before.steel
-    } else {
-      after.steel <= before.steel
-    })
-}
-
-// A beam gains one coat at a time, from a crew, and never on top of a wet one.
-pub spec fn keeps_coat_rules(before: Beam, after: Beam) -> Bool {
-  gained = after.surface.coats() - before.surface.coats()
-  gained <= 0 or (gained == 1 and before.job is not none and not before.surface.is_wet())
-}
-
 // The beam after an hour of weather, and of work if it has a crew.
 pub fn Beam.after_hour(self, exposure: u8, weather: Weather) -> Beam {
   claim keeps_steel_rules(self, result)
@@ -111,6 +100,8 @@ fn after_riveting(job: Job) -> Beam {
 // Painters go by the surface that they `found` at the start of the hour. They can scrape in a
 // shower, but they wait for it to pass before they open a tin.
 fn after_coating(beam: Beam, found: Surface, job: Job, weather: Weather) -> Beam {
+  proved require job.order != :replace
+
   coat = found.next_coat() else return beam
   if not suits(job.order, found) or (coat != :scrape and weather == :shower) { return beam }
 

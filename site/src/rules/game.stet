@@ -2,11 +2,12 @@
 //
 // The claims spell out the figures that players are promised, so that a slip in a constant can't
 // change both the code and what's claimed of it.
-import ./beam { Beam, full_steel, keeps_coat_rules, keeps_steel_rules, suits }
+import ./beam { Beam, full_steel, suits }
 import ./crews { Activity, Crew, Order, Trade }
 import ./design { Design, Seed }
 import ./loading
 import ./neglect
+import ./promises { keeps_coat_rules, keeps_steel_rules }
 import ./trains { Train }
 import ./weather
 
@@ -38,6 +39,7 @@ pub type Game {
   pub readonly spares: Int = first_spares,
 }
   claim @beams.size == @strengths.size == @forces.size == @design.strengths.size
+  claim every strength in @design.strengths { strength >= 0 }
   // No train is ever on a bridge that it would overload, and none is kept from a sound one.
   claim if @line == :crossing {
     every i, force in @forces { force <= @strengths[i] }
@@ -91,6 +93,7 @@ pub fn Game.new(seed: Seed) -> Game {
 // A game that starts with its beams in this condition.
 pub fn Game.of(design: Design, beams: [Beam]) -> Game {
   require beams.size == design.strengths.size and beams.all(beam => beam.job is none)
+  require design.strengths.all(strength => strength >= 0)
   claim identical(result.design, design) and result.beams == beams
   claim result.hour == 0 and result.line == :due(1) and result.carried == 0 and result.spares == 2
 
@@ -197,12 +200,23 @@ pub fn Game.recall(edit self, at: Int) {
 
 // Steel changes only on the hour, so a train finds the bridge as the signal judged it.
 pub fn Game.advance(edit self) {
+  spec is_open = old @line != :closed
   claim @beams.size == old @beams.size
-  claim every i, before in old @beams { keeps_steel_rules(before, @beams[i]) }
+  claim if is_open {
+    every i, before in old @beams { keeps_steel_rules(before, @beams[i]) }
+  }
+
   claim every i, before in old @beams { keeps_coat_rules(before, @beams[i]) }
   claim @carried == old @carried + (if old @line == :crossing { 1 } else { 0 })
-  claim if old @line != :closed { @hour == old @hour + 1 }
+  claim if is_open { @hour == old @hour + 1 }
   claim @spares == old @spares + (if @carried > old @carried and @carried % 8 == 0 { 1 } else { 0 })
+
+  // Whatever the rules of steel allow, a beam gets stronger only as its riveters finish.
+  claim every i, before in old @beams {
+    if @strengths[i] > (old @strengths)[i] {
+      before.is_cut_out() and @beams[i].job is none and @strengths[i] == @design.strengths[i]
+    }
+  }
 
   // A crossing lasts an hour. A train that's due is never put off, and never goes early.
   claim if old @line == :crossing { @line == :due(@hour + 2) }
@@ -211,9 +225,7 @@ pub fn Game.advance(edit self) {
 
   // A hold is timed from the hour when its train was due, and only its 12th closes the bridge.
   claim if @line is :held(since) { old @line == :held(since) or old @line == :due(since) }
-  claim if @line == :closed and old @line != :closed {
-    old @line is :held(since) and @hour == since + 12
-  }
+  claim if @line == :closed and is_open { old @line is :held(since) and @hour == since + 12 }
 
   if @line == :closed { return }
   if @line == :crossing {

@@ -1,6 +1,6 @@
 // The condition of one beam. Only the functions here can change its steel or its surface.
 import ./crews { Activity, Crew, Job, Order }
-import ./promises { keeps_coat_rules, keeps_steel_rules }
+import ./promises { keeps_coat_rules, keeps_rust_rules, keeps_steel_rules, keeps_surface_rules }
 import ./surface { Surface }
 import ./weather { Weather }
 
@@ -54,6 +54,14 @@ pub fn Beam.activity(self, weather: Weather) -> Activity? {
 
 // Whether this order makes sense for a surface.
 pub fn suits(order: Order, surface: Surface) -> Bool {
+  claim result == match order {
+    :scrape => surface is :rusty | :mill_scale
+    :prime => surface is :bare(_)
+    :paint => surface is :primed(_)
+    :all_coats => surface is not :wet_paint(_) | :painted(_)
+    :replace => true
+  }
+
   match order {
     :scrape | :prime | :paint => order.coat == surface.next_coat()
     :all_coats => not surface.has_paint()
@@ -71,6 +79,11 @@ pub fn spray(exposure: u8, weather: Weather) -> u16 { u16(exposure) * u16(weathe
 pub fn Beam.after_hour(self, exposure: u8, weather: Weather) -> Beam {
   claim keeps_steel_rules(self, result)
   claim keeps_coat_rules(self, result)
+  claim keeps_surface_rules(self, result, exposure, weather)
+  claim keeps_rust_rules(self, result, exposure, weather)
+
+  // No crew turns up unasked or changes its order.
+  claim if result.job is some(job) { @job?.crew == job.crew and @job?.order == job.order }
 
   // Riveters leave only when the beam is as strong as new.
   claim if @is_being_replaced() and not result.is_being_replaced() { result.steel == full_steel }

@@ -7,7 +7,7 @@ import ./crews { Activity, Crew, Order, Trade }
 import ./design { Design, Seed }
 import ./loading
 import ./neglect
-import ./promises { keeps_coat_rules, keeps_steel_rules }
+import ./promises { keeps_coat_rules, keeps_rust_rules, keeps_steel_rules, keeps_surface_rules }
 import ./trains { Train }
 import ./weather
 
@@ -210,6 +210,14 @@ pub fn Game.advance(edit self) {
   claim @carried == old @carried + (if old @line == :crossing { 1 } else { 0 })
   claim if is_open { @hour == old @hour + 1 }
   claim @spares == old @spares + (if @carried > old @carried and @carried % 8 == 0 { 1 } else { 0 })
+
+  // Each beam meets its own spray, in the weather that was forecast for this hour.
+  claim if is_open {
+    every i, before in old @beams {
+      keeps_surface_rules(before, @beams[i], @design.exposures[i], old @weather())
+        and keeps_rust_rules(before, @beams[i], @design.exposures[i], old @weather())
+    }
+  }
 
   // Whatever the rules of steel allow, a beam gets stronger only as its riveters finish.
   claim every i, before in old @beams {

@@ -1,6 +1,8 @@
 // What an hour may do to a beam, as README.md promises it. Only claims use this file. It spells out
 // its cases and figures, so that a slip in the code's helpers or constants can't change it too.
 import ./beam { Beam }
+import ./surface { Surface }
+import ./weather { Weather }
 
 // Only a finished replacement brings steel back, and paint keeps what there is.
 pub spec fn keeps_steel_rules(before: Beam, after: Beam) -> Bool {
@@ -24,4 +26,71 @@ spec fn is_replacement_after(hours: Int, beam: Beam) -> Bool {
 pub spec fn keeps_coat_rules(before: Beam, after: Beam) -> Bool {
   gained = after.surface.coats() - before.surface.coats()
   gained <= 0 or (gained == 1 and before.job is not none and not before.surface.is_wet())
+}
+
+// A surface changes by its crew's work, or else by the weather, and in no other way.
+pub spec fn keeps_surface_rules(before: Beam, after: Beam, exposure: u8, sky: Weather) -> Bool {
+  if before.job?.order == :replace { return after.surface == :mill_scale }
+  if fresh_coat(before, sky) is some(coat) { return after.surface == coat }
+
+  has_aged(before.surface, after.surface, salt(exposure, sky), sky == :shower)
+}
+
+// The coat that a beam's crew finishes in this hour. Scraping takes two hours in any weather, and
+// each of the others takes one without rain.
+spec fn fresh_coat(beam: Beam, sky: Weather) -> Surface? {
+  job = try beam.job
+  match (beam.surface, job.order) {
+    (:rusty | :mill_scale, :scrape | :all_coats) if job.hours_worked > 0 => :bare(8)
+    (:bare(_), :prime | :all_coats) if sky != :shower => :wet_primer(3)
+    (:primed(_), :paint | :all_coats) if sky != :shower => :wet_paint(2)
+    else => none
+  }
+}
+
+// Rain washes off only a wet coat. A dry one lasts until its hours or its life have run out.
+spec fn has_aged(before: Surface, after: Surface, wear: Int, is_raining: Bool) -> Bool {
+  match (before, after) {
+    (:rusty, :rusty) | (:mill_scale, :mill_scale) => true
+    (:wet_primer(_), _) if is_raining => after == :rusty
+    (:wet_paint(_), _) if is_raining => after == :primed(24)
+    (:bare(was), :bare(left)) | (:primed(was), :primed(left)) => 0 < left == was - 1
+    (:wet_primer(was), :wet_primer(left)) | (:wet_paint(was), :wet_paint(left)) => 0 < left == was - 1
+    (:bare(was) | :primed(was), :rusty) => was <= 1
+    (:wet_primer(was), :primed(24)) | (:wet_paint(was), :painted(3000)) => was <= 1
+    (:painted(was), :painted(left)) => 0 < left == was - wear
+    (:painted(was), :rusty) => was <= wear
+    else => false
+  }
+}
+
+// Rust takes all the steel that the salt can, and no surface does worse.
+pub spec fn keeps_rust_rules(before: Beam, after: Beam, exposure: u8, sky: Weather) -> Bool {
+  if before.job?.order == :replace { return true }
+
+  least = max(0, before.steel - salt(exposure, sky))
+  if before.surface == :rusty { after.steel == least } else { after.steel >= least }
+}
+
+spec fn salt(exposure: u8, sky: Weather) -> Int {
+  match sky {
+    :fair => exposure
+    :shower => 2 * exposure
+    :gale => 3 * exposure
+  }
+}
+
+spec fn after_hours(beam: Beam, exposure: u8, skies: [Weather]) -> Beam {
+  sky = skies.first() else return beam
+  after_hours(beam.after_hour(exposure, sky), exposure, skies[1..])
+}
+
+// Paint is worth putting on. In any run of weather, it keeps all of a beam's steel for at least as
+// long as it would stand up to a gale.
+pub proof fn dry_paint_lasts(beam: Beam, exposure: u8, skies: [Weather]) {
+  require beam.job is none
+  require beam.surface is :painted(life) and life > skies.size * salt(exposure, :gale)
+  claim after_hours(beam, exposure, skies).steel == beam.steel
+
+  if skies.size > 0 { dry_paint_lasts(beam.after_hour(exposure, skies[0]), exposure, skies[1..]) }
 }

@@ -26,6 +26,7 @@ test "a shower spoils only a wet coat" {
   expect Surface.wet_paint(1).weathered(40, true) == :primed(24)
   expect Surface.bare(5).weathered(40, true) == :bare(4)
   expect Surface.primed(5).weathered(40, true) == :primed(4)
+  expect Surface.painted(100).weathered(40, true) == :painted(60)
 }
 
 test "every surface rusts over in the end" {
@@ -40,4 +41,5 @@ test "every surface rusts over in the end" {
 test "each coat slows the loss, and paint stops it" {
   surfaces: List<Surface> = [:rusty, :bare(1), :primed(1), :wet_paint(1), :painted(1)]
   expect surfaces.map(surface => surface.loss(40)) == [40, 20, 10, 0, 0]
+  expect Surface.mill_scale.loss(40) == 20 and Surface.wet_primer(1).loss(40) == 10
 }

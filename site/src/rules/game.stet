@@ -2,7 +2,7 @@
 //
 // The claims spell out the figures that players are promised, so that a slip in a constant can't
 // change both the code and what's claimed of it.
-import ./beam { Beam, full_steel, suits }
+import ./beam { Beam, suits }
 import ./crews { Activity, Crew, Order, Trade }
 import ./design { Design, Seed }
 import ./loading
@@ -51,10 +51,9 @@ pub type Game {
   // No train is still waiting after 12 hours.
   claim if @line is :held(since) { since <= @hour < since + 12 }
   // Those figures are always for the steel that's there now, and for the train that's next.
-  claim every i, beam in @beams {
-    @strengths[i] == @design.strengths[i] * beam.steel / full_steel
-  }
-  claim @forces == forces_of(@design, @strengths, @carried)
+  claim every i, beam in @beams { @strengths[i] == @design.strengths[i] * beam.steel / 10_000 }
+  claim @forces
+    == loading.peak_forces(@design.frame, @strengths, trains.numbered(@design.seed, @carried))
   // No crew is in two places at once.
   claim every i, one in @beams {
     every j, other in @beams { i == j or one.crew() is none or one.crew() != other.crew() }
@@ -114,6 +113,8 @@ pub fn Game.positions(self) -> List<Int> { List.filled_by(@beams.size, at => Int
 
 // The beams that the next train would overload.
 pub fn Game.overloaded(self) -> List<Int> {
+  claim every at, force in @forces { result.has(at) == (force > @strengths[at]) }
+
   @positions().filter(at => @forces[at] > @strengths[at])
 }
 

@@ -35,15 +35,33 @@ pub fn forces_at(frame: Frame, solver: Solver, train: Train, step: F64) -> List<
   solver.respond(train_loads(frame, train, step).map(load => load + dead_load)).forces
 }
 
+spec fn covers(peaks: [Int], forces: [F64]) -> Bool {
+  every i, force in forces {
+    i < peaks.size and force.abs().round().to_int() is some(size) and size <= peaks[i]
+  }
+}
+
 // The greatest pull or squeeze in each member while the train crosses, to the nearest kilonewton.
 // Forces change along straight lines between whole steps, so no peak lies between two of them.
 pub fn peak_forces(frame: Frame, strengths: [Int], train: Train) -> List<Int> {
   claim result.size == strengths.size
 
+  // No position of the train is missed, and nor is a squeeze.
+  claim every step in 0..=last_step(frame, train) {
+    covers(result, forces_at(frame, Solver(frame, strengths), train, F64(step)))
+  }
+
   solver = Solver(frame, strengths)
   var peaks = List.filled(strengths.size, 0)
   for step in 0..=last_step(frame, train) {
-    for i, force in forces_at(frame, solver, train, F64(step)) {
+    invariant every done in 0..step { covers(peaks, forces_at(frame, solver, train, F64(done))) }
+
+    forces = forces_at(frame, solver, train, F64(step))
+    spec before = peaks
+    for i, force in forces {
+      invariant covers(peaks, forces[..i])
+      invariant peaks.size == before.size and every at, peak in before { peak <= peaks[at] }
+
       rounded = force.abs().round().to_int() else panic("the frame's equations had no answer")
       peaks[i] = max(peaks[i], rounded)
     }

@@ -2,8 +2,7 @@
 import storage
 import ./rules/design { Seed }
 import ./rules/journal { Journal }
-
-const most_kept = 8
+import ./rules/shelf
 
 // The latest is first.
 live slot = storage.slot("games", List<Journal>())
@@ -12,10 +11,4 @@ pub fn latest_seed() -> Seed? { @slot.value.first()?.seed }
 
 pub fn find(seed: Seed) -> Journal? { @slot.value.first_where(journal => journal.seed == seed) }
 
-pub fn keep(journal: Journal) {
-  @slot.change(journals => {
-    journals.retain(other => other.seed != journal.seed)
-    journals.insert(0, copy journal)
-    journals.truncate(most_kept)
-  })
-}
+pub fn keep(journal: Journal) { @slot.change(journals => shelf.put(edit journals, journal)) }

@@ -1,4 +1,4 @@
-import test_tabs { css, open_tab }
+import test_tabs { BrowserTab, css, open_tab }
 import ./playing { give_order, open_bridge, open_saved, play_until, read_text }
 
 with test_tabs
@@ -31,4 +31,36 @@ test "a save that makes no sense gives a fresh game, which is then saved" {
   play_until(tab, "08:00")
   tab.reload()
   expect read_text(tab, "#clock") == "08:00"
+}
+
+fn send_riveters_on(tab: BrowserTab, seed: Int) {
+  tab.visit("/?bridge={seed}")
+  for key in ["f", "r"] { tab.press(key) }
+}
+
+fn has_game_on(tab: BrowserTab, seed: Int) -> Bool {
+  tab.visit("/?bridge={seed}")
+  tab.is_visible("Recall Ishbel's riveters")
+}
+
+test "eight games are kept, and a ninth drops the one that was played longest ago" {
+  set_time_limit(120s)
+  tab = open_bridge()
+  for seed in 1..=8 { send_riveters_on(tab, seed) }
+  expect has_game_on(tab, 1)
+  for key in ["f", "w"] { tab.press(key) }
+
+  send_riveters_on(tab, 9)
+  for seed in 1..=9 { expect has_game_on(tab, seed) == (seed != 2) }
+}
+
+test "of two tabs that play one bridge at once, the one that saved last is kept" {
+  (ahead, behind) = (open_bridge(), open_bridge())
+  behind.click("Start")
+  give_order(ahead, "Post 1", "Whole job")
+  play_until(ahead, "10:00")
+  behind.click("Pause")
+  give_order(behind, "Deck 2", "Scrape")
+  ahead.reload()
+  expect read_text(ahead, "#clock, .roster small button") == "07:00 | Deck 2"
 }

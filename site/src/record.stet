@@ -9,9 +9,12 @@ live slot = storage.slot("record", Record {})
 
 pub live best = @slot.value
 
+// If the record couldn't be saved last time, any offer tries again.
 pub fn offer(score: Record) {
-  if score.trains <= @best.trains { return }
+  is_better = score.trains > @best.trains
+  if not is_better and not @slot.has_failed { return }
 
   // Another tab may have done better since this one last heard.
-  @slot.change(it => if score.trains > it.trains { it = copy score })
+  ours = if is_better { copy score } else { copy @best }
+  @slot.change(it => if ours.trains > it.trains { it = copy ours })
 }

@@ -64,3 +64,14 @@ test "of two tabs that play one bridge at once, the one that saved last is kept"
   ahead.reload()
   expect read_text(ahead, "#clock, .roster small button") == "07:00 | Deck 2"
 }
+
+test "the game goes on when nothing can be saved, and is saved whole once there's room" {
+  tab = open_bridge()
+  tab.set_storage_full(true)
+  give_order(tab, "Post 1", "Whole job")
+  play_until(tab, "08:00")
+  tab.set_storage_full(false)
+  play_until(tab, "09:00")
+  tab.reload()
+  expect read_text(tab, ".masthead dd, .roster small button") == "1 | 1 | 09:00 | Post 1"
+}

@@ -61,6 +61,7 @@ fn opening_journal() -> Journal {
 fn save() {
   @journal.hour = @current.hour
   saves.keep(@journal)
+  record.offer(Record { trains: @current.carried, bridge: @current.design.name })
 }
 
 fn note_order(at: Int, order: Order?) {
@@ -135,7 +136,6 @@ fn finish_hour() {
   @progress = 0.0
   @current.advance()
   save()
-  record.offer(Record { trains: @current.carried, bridge: @current.design.name })
   for setback in news.setbacks(before, @current) { toasts.show(setback, kind: :warning) }
 
   if @pauses_for_crews and news.has_crew_finished(before, @current) { pause() }

@@ -1,0 +1,36 @@
+import json
+import test_tabs { BrowserTab }
+import ./playing { open_neglected, play_until_stopped, read_text }
+
+with test_tabs
+
+// The first bridge has carried 27 trains by then, and closes in the next hour.
+const last_open_hour = 93
+
+fn saved_record(tab: BrowserTab) -> Record? {
+  json.try_decode<Record>(try tab.stored(:local, "record"))
+}
+
+test "only a better score takes the record, and a tie leaves it with the first bridge" {
+  (trains, kept, standing) = each(
+    (26, Record { trains: 27, bridge: "Portbrine Firth" }, "That's your record."),
+    (27, Record { trains: 27, bridge: "Kilhaar Kyle" }, "That's your record."),
+    (28, Record { trains: 28, bridge: "Kilhaar Kyle" }, "Your record is 28, at Kilhaar Kyle."),
+  )
+
+  tab = open_neglected(last_open_hour)
+  tab.store(:local, "record", json.encode(Record { trains, bridge: "Kilhaar Kyle" }))
+  play_until_stopped(tab)
+  expect saved_record(tab) == kept and read_text(tab, "#standing") == standing
+}
+
+test "a record that couldn't be saved is saved once there's room, even in the next game" {
+  tab = open_neglected(last_open_hour)
+  tab.set_storage_full(true)
+  play_until_stopped(tab)
+  expect saved_record(tab) is none
+
+  tab.set_storage_full(false)
+  tab.click("Try it again")
+  expect saved_record(tab) == Record { trains: 27, bridge: "Portbrine Firth" }
+}

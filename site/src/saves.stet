@@ -11,4 +11,8 @@ pub fn latest_seed() -> Seed? { @slot.value.first()?.seed }
 
 pub fn find(seed: Seed) -> Journal? { @slot.value.first_where(journal => journal.seed == seed) }
 
+pub fn first_unplayed(present: Seed, drawn: Seed) -> Seed? {
+  shelf.first_unplayed(@slot.value, present, drawn)
+}
+
 pub fn keep(journal: Journal) { @slot.change(journals => shelf.put(edit journals, journal)) }

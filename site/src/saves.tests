@@ -1,5 +1,8 @@
+import json
 import test_tabs { BrowserTab, css, open_tab }
 import ./playing { give_order, open_bridge, open_saved, play_until, read_text }
+import ./rules/design { Seed }
+import ./rules/journal { Journal }
 
 with test_tabs
 
@@ -74,4 +77,14 @@ test "the game goes on when nothing can be saved, and is saved whole once there'
   play_until(tab, "09:00")
   tab.reload()
   expect read_text(tab, ".masthead dd, .roster small button") == "1 | 1 | 09:00 | Post 1"
+}
+
+// Random numbers are the same on every run, and here they draw bridge 6013.
+test "a new bridge is never one whose game is being kept" {
+  (kept, opened) = each((5, 6013), (6013, 6014))
+  tab = open_saved(json.encode([Journal { seed: Seed(kept), hour: 3 }]))
+  tab.click("New bridge")
+  expect tab.address() == "/?bridge={opened}"
+  tab.visit("/?bridge={kept}")
+  expect read_text(tab, "#clock") == "09:00"
 }

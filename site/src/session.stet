@@ -73,7 +73,9 @@ pub fn start_again() { start(@current.design.seed) }
 
 pub fn start_new_bridge() {
   // This draws from every bridge but the present one.
-  start(Seed((@current.design.seed + Random.below(last_seed - 1)) % last_seed + 1))
+  present = @current.design.seed
+  drawn = Seed((present + Random.below(last_seed - 1)) % last_seed + 1)
+  start(saves.first_unplayed(present, drawn) else drawn)
 }
 
 // The address names the bridge, so that a friend can be sent the same one.

@@ -1,4 +1,5 @@
 // Which games are kept. A shelf is a list of journals, with the latest first.
+import ./design { Seed, last_seed }
 import ./journal { Journal }
 
 const most_kept = 8
@@ -16,3 +17,20 @@ pub fn put(edit shelf: List<Journal>, journal: Journal) {
   shelf.insert(0, journal)
   shelf.truncate(most_kept)
 }
+
+// Counting on from `drawn`, the first bridge that isn't the present one and has no game to lose.
+pub fn first_unplayed(shelf: [Journal], present: Seed, drawn: Seed) -> Seed? {
+  claim if result is some(seed) {
+    seed != present and every journal in shelf { journal.seed != seed }
+  }
+
+  for step in 0..last_seed {
+    seed = Seed((drawn - 1 + step) % last_seed + 1)
+    if seed != present and not shelf.any(journal => journal.seed == seed) { return seed }
+  }
+
+  none
+}
+
+expect first_unplayed([], 1, 5) == 5
+expect first_unplayed([Journal { seed: 2 }, Journal { seed: 9999 }], 1, 9999) == 3

@@ -24,3 +24,9 @@ fn setback(before: Surface, after: Surface, name: Str) -> Text? {
 pub fn has_crew_finished(before: Game, after: Game) -> Bool {
   before.positions().any(at => before.beams[at].job is not none and after.beams[at].job is none)
 }
+
+test setback {
+  :wet_primer(2), :rusty, "Top 1"      => "Rain washed the primer off Top 1."
+  :primed(1), :rusty, "Top 1"          => "Top 1 rusted over before it was painted."
+  :wet_primer(1), :primed(24), "Top 1" => none
+}

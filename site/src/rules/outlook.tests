@@ -1,3 +1,4 @@
+import random
 import ./design { Seed }
 import ./helpers { find, pass, sound, sound_except }
 
@@ -48,6 +49,68 @@ test "the departures foretell what the signal does, up to the first that's held"
     expect game.carried == coming.number and (game.line != :crossing) == coming.is_held()
     expect survey.load_percent(game.forces[coming.worst], game.strengths[coming.worst])
       == coming.percent
+    if coming.is_held() { return }
+  }
+}
+
+// A game in which crews have been sent about at random, until the last hour.
+fn busy(seed: Seed, luck: u16) -> Game {
+  var game = Game(seed), rng = random.new(luck)
+  for _ in 0..rng.below(90) {
+    at = rng.below(6) * 5
+    for order in Order.all {
+      if rng.below(4) == 0 and game.refusal(at, order) is none { game.send(at, order) }
+    }
+
+    game.advance()
+  }
+
+  game
+}
+
+// Whether the beam is as foretold at the stated hour, and wasn't an hour before. Painters' outlooks
+// don't allow for the bridge closing.
+fn comes_true(take game: Game, at: Int, outcome: Outcome) -> Bool {
+  end = match outcome {
+    :washed_off(hour, _) => hour + 1
+    :scraped(hour) | :dry(hour) | :rusted_over(hour) | :replaced(hour, _) | :too_late(hour) => hour
+  }
+
+  var before = game.beams[at], has_held = false
+  while game.hour < end and game.line != :closed {
+    before = game.beams[at]
+    game.advance()
+    if game.line is :held(_) { has_held = true }
+  }
+
+  (was, now) = (before.surface, game.beams[at].surface)
+  match outcome {
+    :too_late(_) => game.line == :closed and game.hour == end
+    :replaced(_, holds_train) =>
+      before.is_cut_out() and game.beams[at].steel == 10_000 and has_held == holds_train
+    _ if game.hour < end => true
+    :scraped(_) => was.coats() == 0 and now is :bare(_)
+    :dry(_) => was.is_wet() and not now.is_wet() and now.coats() == was.coats()
+    :washed_off(_, coat) => was.is_wet() and now.coats() < was.coats() == coat.place
+    :rusted_over(_) => was != :rusty and now == :rusty
+  }
+}
+
+test "every order turns out as its outlook said" (seed: Seed, luck: u16, place: u8) {
+  (start, at) = (busy(seed, luck), Int(place % 6) * 5)
+  for order in Order.all {
+    outcome = of_order(start, at, order) else continue
+    var game = copy start
+    game.send(at, order)
+    expect comes_true(game, at, outcome)
+  }
+}
+
+test "the departures allow for the work that's under way" (seed: Seed, luck: u16) {
+  var game = busy(seed, luck)
+  for coming in departures(game) {
+    pass(edit game, coming.hour - game.hour)
+    expect game.carried == coming.number and (game.line != :crossing) == coming.is_held()
     if coming.is_held() { return }
   }
 }

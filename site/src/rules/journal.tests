@@ -31,3 +31,14 @@ test "an impossible journal is refused" {
 test "a journal from far in the future stops when the bridge closes" {
   expect Journal { seed: 1892, hour: Int.max_value() }.replay()?.hour == 94
 }
+
+// These figures are just what the code gave. If they change, so have players' saved games and the
+// bridges that they've sent to friends.
+test "a bridge of each form ends as it always has" {
+  for (seed, ending) in [
+    (1, (70, 19, 247_760)), (2, (118, 35, 99_474)), (3, (70, 19, 112_513)), (4, (94, 27, 85_520)),
+  ] {
+    game = Journal { seed: Seed(seed), hour: 999 }.replay() else panic("it has no orders to refuse")
+    expect (game.hour, game.carried, game.strengths.sum()) == ending
+  }
+}

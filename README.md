@@ -22,24 +22,31 @@ Press **Start**, pick a beam, and send a crew. You can give orders while the clo
 
 ## The rules, and what's proved
 
-These are proved of the code in site/src/rules, for every game, in calls that return.
+These are proved of the code in site/src/rules, for every game, in calls that return. Each says where its proof stops.
 
-- **A train is held whenever the calculated forces would overload any beam,** and only then. Those forces are always the ones for that train and for the steel that's there now. The calculation itself is only tested.
-- **Coats count only in the order of scraping, primer and paint.** A beam gains at most one in an hour, only while it has a crew, and never on top of a wet one. That a crew gets its coat on in the stated time is only tested.
-- **Paint stops further loss without restoring steel.** A beam that begins an hour with paint on it ends with just the same steel, unless riveters are replacing it.
-- **Only a replacement brings back strength.** Strength is in proportion to steel, and no other beam ever gains any. A replacement that's finished leaves all of a new beam's steel.
-- The score goes up by one for each crossing, and in no other way. The bridge closes only on a train that has been held, and then for good.
-- No crew is on two beams at once, and the stock of spares is never negative.
+- **A train is held whenever the calculated forces would overload any beam,** and only then. Those forces are always the ones for that train and for the steel that's there now, and no pull or squeeze at any step of its crossing is greater. The calculation itself is only tested, including the choice of steps, and that no peak is too high.
+- **Coats count only in the order of scraping, primer and paint.** A beam gains at most one in an hour, only from a crew with that order, and never on top of a wet one. Primer and paint don't go on in the rain, and are wet for three hours and two. That scraping takes two hours, and that painters leave when they're done, is only tested.
+- **Paint stops further loss without restoring steel.** A beam that begins an hour with paint on it ends with just the same steel, unless riveters are replacing it. A rusty one loses all that the hour's spray can take. How much scraping and primer slow that is only tested.
+- **A coat lasts.** Rain washes off only a wet one. Unless the beam is replaced, scraped steel lasts 8 hours, primer 24, and dry paint until the spray has worn through all of it.
+- **Only a finished replacement brings back strength.** Strength is in proportion to steel. The beam has none from the end of the riveters' first hour to the end of their fifth, and then has all of a new one's. They can't be recalled once they've cut.
+- **A replacement uses one spare.** There are two at first, and one more for every eighth train. The only other way to gain one is to recall its riveters, and the stock is never negative.
+- **The bridge closes when a train has been held for 12 hours,** no sooner and no later. After that the game never changes, and no crew can be sent or recalled.
+- **No order changes the clock, the signal, the score or any beam's steel or coats.** This, and closing for good, also bind any method that's added to Game later.
+- An order is taken just when the bridge is open, the beam has no crew, the order suits its surface, and there's a free crew of that trade and any spare that it needs. No crew is on two beams at once.
+- The score goes up by one for each crossing, and in no other way. A crossing takes an hour, and the next train is due two hours after it.
+- Saving a game keeps it and those of the last seven other bridges. The search for a new bridge never picks one that has a saved game. That it finds one, and that the page uses these answers and the browser stores them, is only tested.
 
 The rest is only tested:
 
-- **The forces.** Small frames are compared with answers worked out by hand. On generated, corroded bridges, the forces have to balance at every joint. The first bridge's opening figures were checked against a separate solver, and the page's tests read them back.
-- **The generated bridges, trains and weather,** the forecasts, the 12 hours of a hold, and that painting by load beats painting by looks.
-- **Saving, the record, and all that the page shows.**
+- **The forces, and how the load is shared.** Small frames are compared with answers worked out by hand. Generated bridges are compared, beam by beam, with a slow model that uses another method and none of the solver's code (least_work.tests). That's done on corroded bridges, with beams missing, and through whole games. Where the model's frame would fall, the game has to find an overload. Both take the bridge to be the same ideal truss.
+- **The generated bridges, trains and weather,** the forecasts, and that painting by load beats painting by looks.
+- **Loading a game, the record, two tabs at once, a browser whose storage is full, and all that the page shows.**
+
+Nothing is proved never to panic. It's checked at run time that an order names a beam that exists, that a new game's beams fit its design, and that the solver's answers are numbers.
 
 ## Where the brief was silent
 
-- Paint wears away under spray, in about three days, and then the beam rusts again. No steel is lost while any paint is left. Otherwise the job could be finished.
+- Paint wears away under spray, in about three days at the deck and longer above it, and then the beam rusts again. No steel is lost while any paint is left. Otherwise the job could be finished.
 - Rain washes off a wet coat. Scraped steel rusts over in 8 hours, and primer in 24. A new beam needs all three coats.
 - A coat that's out of order can't be ordered, so no work is wasted on it.
 - Trains get heavier and gales more frequent, so every bridge closes in the end.
@@ -47,7 +54,7 @@ The rest is only tested:
 
 ## The code
 
-- site/src/rules has the game, with no vars or views. Start with game.stet, beam.stet and statics.stet.
+- site/src/rules has the game, with no vars or views. Start with game.stet, beam.stet and statics.stet. promises.stet says what an hour may do to a beam, for the claims.
 - site/src/session.stet has the game in play and its clock.
 - site/src/picture draws the SVG, and site/src/panels has the HTML around it.
 

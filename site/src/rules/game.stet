@@ -50,13 +50,15 @@ pub type Game {
   claim if @line is :due(due_hour) { @hour < due_hour <= @hour + hours_between_trains }
   // No train is still waiting after 12 hours.
   claim if @line is :held(since) { since <= @hour < since + 12 }
-  // Those figures are always for the steel that's there now, and for the train that's next.
+  // The signal's figures are always for the steel that's there now, and for the train that's next.
   claim every i, beam in @beams { @strengths[i] == @design.strengths[i] * beam.steel / 10_000 }
   claim @forces
     == loading.peak_forces(@design.frame, @strengths, trains.numbered(@design.seed, @carried))
   // No crew is in two places at once.
   claim every i, one in @beams {
-    every j, other in @beams { i == j or one.crew() is none or one.crew() != other.crew() }
+    every j, other in @beams {
+      i == j or one.job is none or one.job?.crew != other.job?.crew
+    }
   }
   // Only the riveters replace a beam, and they do nothing else.
   claim every beam in @beams {

@@ -55,7 +55,8 @@ spec fn has_aged(before: Surface, after: Surface, wear: Int, is_raining: Bool) -
     (:wet_primer(_), _) if is_raining => after == :rusty
     (:wet_paint(_), _) if is_raining => after == :primed(24)
     (:bare(was), :bare(left)) | (:primed(was), :primed(left)) => 0 < left == was - 1
-    (:wet_primer(was), :wet_primer(left)) | (:wet_paint(was), :wet_paint(left)) => 0 < left == was - 1
+    (:wet_primer(was), :wet_primer(left)) | (:wet_paint(was), :wet_paint(left)) =>
+      0 < left == was - 1
     (:bare(was) | :primed(was), :rusty) => was <= 1
     (:wet_primer(was), :primed(24)) | (:wet_paint(was), :painted(3000)) => was <= 1
     (:painted(was), :painted(left)) => 0 < left == was - wear
@@ -92,5 +93,7 @@ pub proof fn dry_paint_lasts(beam: Beam, exposure: u8, skies: [Weather]) {
   require beam.surface is :painted(life) and life > skies.size * salt(exposure, :gale)
   claim after_hours(beam, exposure, skies).steel == beam.steel
 
-  if skies.size > 0 { dry_paint_lasts(beam.after_hour(exposure, skies[0]), exposure, skies[1..]) }
+  if skies.size > 0 {
+    dry_paint_lasts(beam.after_hour(exposure, skies[0]), exposure, skies[1..])
+  }
 }

@@ -88,3 +88,17 @@ test "a new bridge is never one whose game is being kept" {
   tab.visit("/?bridge={kept}")
   expect read_text(tab, "#clock") == "09:00"
 }
+
+test "looking through new bridges drops none of eight saved games" {
+  set_time_limit(120s)
+  tab = open_saved(json.encode(List.filled_by(8, i => Journal { seed: Seed(i + 1), hour: 3 })))
+  for _ in 0..9 { tab.click("New bridge") }
+  last_seen = read_text(tab, "#bridge-name")
+  tab.visit("/")
+  expect read_text(tab, "#bridge-name") == last_seen
+
+  for seed in 1..=8 {
+    tab.visit("/?bridge={seed}")
+    expect read_text(tab, "#clock") == "09:00"
+  }
+}

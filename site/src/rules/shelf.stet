@@ -4,13 +4,18 @@ import ./journal { Journal }
 
 const most_kept = 8
 
+spec fn is_game(journal: Journal) -> Bool { journal.hour > 0 or journal.entries.size > 0 }
+
 pub fn put(edit shelf: List<Journal>, journal: Journal) {
   spec others = (old shelf).filter(other => other.seed != journal.seed)
+  spec games = (old shelf).filter(other => other.seed != journal.seed and is_game(other))
   claim shelf == [journal] + others[..min(others.size, 7)]
 
-  // No other bridge's game is lost while there's room for it.
-  claim if others.size < 8 {
-    every other in old shelf { other.seed == journal.seed or shelf.has(other) }
+  // Nothing that was played on another bridge is lost, unless this is a ninth game.
+  claim if (if is_game(journal) { 1 } else { 0 }) + games.size <= 8 {
+    every other in old shelf {
+      other.seed == journal.seed or not is_game(other) or shelf.has(other)
+    }
   }
 
   shelf.retain(other => other.seed != journal.seed)

@@ -18,7 +18,7 @@ Press **Start**, pick a beam, and send a crew. You can give orders while the clo
 - **Peak load** colors each beam by how near it is to its limit, and **Live forces** shows the pulls and squeezes that follow a train across.
 - The cards under the forecast say whether each coming train can cross. If one is held for 12 hours, the bridge closes.
 
-**How to play**, in the page, has the rest and the keys. There are 9,999 bridges, and an address such as `?bridge=7` gives a friend the same steel, weather and trains. The browser keeps your record, and your games on the last eight bridges. If two tabs play the same bridge, the one that saved last is kept.
+**How to play**, in the page, has the rest and the keys. There are 9,999 bridges, and an address such as `?bridge=7` gives a friend the same steel, weather and trains. The browser keeps your record, and your games on the last eight bridges that you've played. If two tabs play the same bridge, the one that saved last is kept.
 
 ## The rules, and what's proved
 
@@ -34,7 +34,7 @@ These are proved of the code in site/src/rules, for every game, in calls that re
 - **No order changes the clock, the signal, the score or any beam's steel or coats.** This, and closing for good, also bind any method that's added to Game later.
 - An order is taken just when the bridge is open, the beam has no crew, the order suits its surface, and there's a free crew of that trade and any spare that it needs. No crew is on two beams at once.
 - The score goes up by one for each crossing, and in no other way. A crossing takes an hour, and the next train is due two hours after it.
-- Saving a game keeps it and those of the last seven other bridges. The search for a new bridge never picks one that has a saved game. That it finds one, and that the page uses these answers and the browser stores them, is only tested.
+- Saving a game keeps it and those of the last seven other bridges. A bridge that's only been looked at takes no game's place. The search for a new bridge never picks one that has a saved game. That it finds one, and that the page uses these answers and the browser stores them, is only tested.
 
 The rest is only tested:
 

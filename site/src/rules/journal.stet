@@ -11,6 +11,8 @@ pub data Entry { hour: Int, at: Int, order: Order? }
 pub data Journal { seed: Seed, hour: Int = 0, entries: List<Entry> = [] }
 pub Journal is Json
 
+pub fn Journal.is_blank(self) -> Bool { @hour <= 0 and @entries.is_empty() }
+
 // It's none if the journal has an order that couldn't have been given.
 pub fn Journal.replay(self) -> Game? {
   var game = Game(@seed)

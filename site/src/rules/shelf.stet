@@ -6,10 +6,10 @@ const most_kept = 8
 
 spec fn is_game(journal: Journal) -> Bool { journal.hour > 0 or journal.entries.size > 0 }
 
+// A blank journal only marks which bridge is the latest, so it doesn't take a game's place.
 pub fn put(edit shelf: List<Journal>, journal: Journal) {
-  spec others = (old shelf).filter(other => other.seed != journal.seed)
   spec games = (old shelf).filter(other => other.seed != journal.seed and is_game(other))
-  claim shelf == [journal] + others[..min(others.size, 7)]
+  claim shelf == [journal] + games[..min(games.size, if is_game(journal) { 7 } else { 8 })]
 
   // Nothing that was played on another bridge is lost, unless this is a ninth game.
   claim if (if is_game(journal) { 1 } else { 0 }) + games.size <= 8 {
@@ -18,9 +18,9 @@ pub fn put(edit shelf: List<Journal>, journal: Journal) {
     }
   }
 
-  shelf.retain(other => other.seed != journal.seed)
+  shelf.retain(other => other.seed != journal.seed and not other.is_blank())
+  shelf.truncate(if journal.is_blank() { most_kept } else { most_kept - 1 })
   shelf.insert(0, journal)
-  shelf.truncate(most_kept)
 }
 
 // Counting on from `drawn`, the first bridge that isn't the present one and has no game to lose.

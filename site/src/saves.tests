@@ -68,6 +68,16 @@ test "of two tabs that play one bridge at once, the one that saved last is kept"
   expect read_text(ahead, "#clock, .roster small button") == "07:00 | Deck 2"
 }
 
+test "a tab that was left open doesn't undo what was played in another" {
+  (forgotten, playing) = (open_bridge(), open_bridge())
+  give_order(playing, "Post 1", "Whole job")
+  play_until(playing, "10:00")
+  playing.close()
+  give_order(forgotten, "Deck 2", "Scrape")
+  forgotten.reload()
+  expect read_text(forgotten, "#clock, .roster small button") == "10:00 | Post 1 | Deck 2"
+}
+
 test "the game goes on when nothing can be saved, and is saved whole once there's room" {
   tab = open_bridge()
   tab.set_storage_full(true)

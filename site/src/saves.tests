@@ -1,5 +1,6 @@
 import json
-import test_tabs { BrowserTab, css, open_tab }
+import random
+import test_tabs { BrowserTab, css, open_tab, wait }
 import ./playing { give_order, open_bridge, open_saved, play_until, read_text }
 import ./rules/design { Seed }
 import ./rules/journal { Journal }
@@ -76,6 +77,30 @@ test "a tab that was left open doesn't undo what was played in another" {
   give_order(forgotten, "Deck 2", "Scrape")
   forgotten.reload()
   expect read_text(forgotten, "#clock, .roster small button") == "10:00 | Post 1 | Deck 2"
+}
+
+fn saved_game(tab: BrowserTab) -> Journal {
+  text = tab.stored(:local, "games") else return Journal { seed: 1892 }
+  json.decode<List<Journal>>(text)[0]
+}
+
+test "whatever two tabs do on one bridge, its saved game only grows, and both show it" {
+  set_time_limit(120s)
+  tabs = [open_bridge(), open_bridge()]
+  var rng = random.new(each(0..4)), before = saved_game(tabs[0])
+  for _ in 0..16 {
+    tab = tabs[rng.below(2)]
+    for key in ["f", ["p", "p", "1", "w", "r"][rng.below(5)]] { tab.press(key) }
+    wait(500ms * rng.below(7))
+
+    after = saved_game(tab)
+    expect after.hour >= before.hour and after.entries.starts_with(before.entries)
+    before = after
+  }
+
+  expect before.hour > 0 and before.entries.size > 0
+  shown = read_text(open_bridge(), "#clock, .roster small")
+  for tab in tabs { expect read_text(tab, "#clock, .roster small") == shown }
 }
 
 test "the game goes on when nothing can be saved, and is saved whole once there's room" {

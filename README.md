@@ -18,7 +18,7 @@ Press **Start**, pick a beam, and send a crew. You can give orders while the clo
 - **Peak load** colors each beam by how near it is to its limit, and **Live forces** shows the pulls and squeezes that follow a train across.
 - The cards under the forecast say whether each coming train can cross. If one is held for 12 hours, the bridge closes.
 
-**How to play**, in the page, has the rest and the keys. There are 9,999 bridges, and an address such as `?bridge=7` gives a friend the same steel, weather and trains. The browser keeps your record, and your games on the last eight bridges that you've played. If two tabs play the same bridge, the one that saved last is kept.
+**How to play**, in the page, has the rest and the keys. There are 9,999 bridges, and an address such as `?bridge=7` gives a friend the same steel, weather and trains. The browser keeps your record, and your games on the last eight bridges that you've played. If a bridge is open in two tabs, each keeps up with what you play in the other.
 
 ## The rules, and what's proved
 

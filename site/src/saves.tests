@@ -58,15 +58,15 @@ test "eight games are kept, and a ninth drops the one that was played longest ag
   for seed in 1..=9 { expect has_game_on(tab, seed) == (seed != 2) }
 }
 
-test "of two tabs that play one bridge at once, the one that saved last is kept" {
+test "of two tabs that play one bridge at once, one stops and follows the other" {
   (ahead, behind) = (open_bridge(), open_bridge())
   behind.click("Start")
   give_order(ahead, "Post 1", "Whole job")
   play_until(ahead, "10:00")
-  behind.click("Pause")
+  expect behind.is_visible("Resume")
   give_order(behind, "Deck 2", "Scrape")
   ahead.reload()
-  expect read_text(ahead, "#clock, .roster small button") == "07:00 | Deck 2"
+  expect read_text(ahead, "#clock, .roster small button") == "10:00 | Post 1 | Deck 2"
 }
 
 test "a tab that was left open doesn't undo what was played in another" {
@@ -112,6 +112,16 @@ test "the game goes on when nothing can be saved, and is saved whole once there'
   play_until(tab, "09:00")
   tab.reload()
   expect read_text(tab, ".masthead dd, .roster small button") == "1 | 1 | 09:00 | Post 1"
+}
+
+test "play that couldn't be saved isn't undone when another tab saves another bridge" {
+  tab = open_bridge()
+  give_order(tab, "Post 1", "Whole job")
+  tab.set_storage_full(true)
+  play_until(tab, "08:00")
+  tab.set_storage_full(false)
+  play_until(open_bridge(seed: 5), "07:00")
+  expect read_text(tab, "#clock") == "08:00"
 }
 
 // Random numbers are the same on every run, and here they draw bridge 6013.

@@ -47,6 +47,8 @@ pub live is_closed = @current.line == :closed
 pub live is_running = not @is_paused and not @is_closed
 pub live has_begun = @current.hour > 0 or @progress > 0.0
 
+live saved_journal = saves.find(@journal.seed)
+
 fn linked_seed() -> Seed? { Seed.of(try (try router.query("bridge")).to_int()) }
 
 fn opening_journal() -> Journal {
@@ -112,6 +114,19 @@ pub fn send(at: Int, order: Order) {
 pub fn recall(at: Int) {
   @current.recall(at)
   note_order(at, none)
+}
+
+// If another tab plays this bridge, this one stops and keeps up, or its next save would undo that.
+task follow_other_tabs {
+  restart on @saved_journal
+
+  saved = @saved_journal else return
+  if @journal.includes(saved) { return }
+
+  @current = saved.replay() else return
+  @journal = saved
+  @progress = 0.0
+  pause()
 }
 
 task keep_time {

@@ -13,6 +13,14 @@ pub Journal is Json
 
 pub fn Journal.is_blank(self) -> Bool { @hour <= 0 and @entries.is_empty() }
 
+// Whether this is the same game as `earlier`, played at least as far.
+pub fn Journal.includes(self, earlier: Journal) -> Bool {
+  @seed == earlier.seed
+    and @hour >= earlier.hour
+    and @entries.starts_with(earlier.entries)
+    and @entries[earlier.entries.size..].all(entry => entry.hour >= earlier.hour)
+}
+
 // It's none if the journal has an order that couldn't have been given.
 pub fn Journal.replay(self) -> Game? {
   var game = Game(@seed)

@@ -28,6 +28,20 @@ test "an impossible journal is refused" {
   }
 }
 
+test "a journal includes its own past, and no game that went another way" {
+  scrape = Entry { hour: 2, at: 2, order: :scrape }
+  journal = Journal { seed: 1892, hour: 5, entries: [scrape] }
+  expect journal.includes(journal) and journal.includes(Journal { seed: 1892, hour: 2 })
+  for other in [
+    Journal { ..journal, seed: 1 },
+    Journal { ..journal, hour: 6 },
+    Journal { ..journal, entries: [Entry { ..scrape, at: 3 }] },
+    Journal { seed: 1892, hour: 3 },
+  ] {
+    expect not journal.includes(other)
+  }
+}
+
 test "a journal from far in the future stops when the bridge closes" {
   expect Journal { seed: 1892, hour: Int.max_value() }.replay()?.hour == 94
 }

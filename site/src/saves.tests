@@ -147,3 +147,11 @@ test "looking through new bridges drops none of eight saved games" {
     expect read_text(tab, "#clock") == "09:00"
   }
 }
+
+test "a game that was begun at the plain address is still there after a reload" {
+  tab = open_tab("/")
+  for key in ["f", "r"] { tab.press(key) }
+  send_riveters_on(open_bridge(), 7)
+  tab.reload()
+  expect read_text(tab, "#bridge-name").ends_with("No. 1892")
+}

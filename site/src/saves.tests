@@ -155,3 +155,12 @@ test "a game that was begun at the plain address is still there after a reload" 
   tab.reload()
   expect read_text(tab, "#bridge-name").ends_with("No. 1892")
 }
+
+test "however a game is opened and played, the address comes to name its bridge" {
+  tab = open_tab(each("/", "/?bridge=0", "/?bridge=x", "/?bridge=3"))
+  tab.set_frame_rate(4)
+  for key in ["f", each("w", "p")] { tab.press(key) }
+  wait(3s)
+  number = read_text(tab, "#bridge-name").cut_last(' ').1 else panic("the bridge has no number")
+  expect tab.address() == "/?bridge={number}"
+}

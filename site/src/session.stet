@@ -64,6 +64,9 @@ fn save() {
   @journal.hour = @current.hour
   saves.keep(@journal)
   record.offer(Record { trains: @current.carried, bridge: @current.design.name })
+
+  // The address names the bridge, so that a reload finds it and a friend can be sent it.
+  if linked_seed() != @journal.seed { router.replace("?bridge={@journal.seed}") }
 }
 
 fn note_order(at: Int, order: Order?) {
@@ -80,7 +83,6 @@ pub fn start_new_bridge() {
   start(saves.first_unplayed(present, drawn) else drawn)
 }
 
-// The address names the bridge, so that a friend can be sent the same one.
 fn start(seed: Seed) {
   @current = Game(seed)
   @journal = Journal { seed }
@@ -88,7 +90,6 @@ fn start(seed: Seed) {
   @selected = none
   @is_paused = true
   save()
-  router.replace("?bridge={seed}")
 }
 
 pub fn toggle_pause() { @is_paused = not @is_paused }

@@ -34,3 +34,9 @@ test "a record that couldn't be saved is saved once there's room, even in the ne
   tab.click("Try it again")
   expect saved_record(tab) == Record { trains: 27, bridge: "Portbrine Firth" }
 }
+
+test "a finished game whose record was never saved still counts" {
+  tab = open_neglected(last_open_hour + 1)
+  tab.click("Try it again")
+  expect saved_record(tab) == Record { trains: 27, bridge: "Portbrine Firth" }
+}

@@ -1,6 +1,7 @@
 import json
 import test_tabs { BrowserTab }
-import ./playing { open_neglected, play_until_stopped, read_text }
+import ./playing { open_bridge, open_neglected, play_until_stopped, read_text }
+import ./rules/journal { Journal }
 
 with test_tabs
 
@@ -39,4 +40,16 @@ test "a finished game whose record was never saved still counts" {
   tab = open_neglected(last_open_hour + 1)
   tab.click("Try it again")
   expect saved_record(tab) == Record { trains: 27, bridge: "Portbrine Firth" }
+}
+
+test "the record covers the score, whether the game was loaded or came from another tab" {
+  (hour, trains) = each((2, 1), (50, 17), (90, 27))
+  tab = open_bridge()
+  tab.store(:local, "games", json.encode([Journal { seed: 1892, hour }]))
+  if each(false, true) {
+    tab.store(:local, "record", "rubbish")
+    tab.reload()
+  }
+
+  expect read_text(tab, "#carried, #record") == "{trains} | {trains}"
 }

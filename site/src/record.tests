@@ -26,8 +26,9 @@ test "only a better score takes the record, and a tie leaves it with the first b
 }
 
 test "a record that couldn't be saved is saved once there's room, even in the next game" {
-  tab = open_neglected(last_open_hour)
+  tab = open_bridge()
   tab.set_storage_full(true)
+  tab.store(:local, "games", json.encode([Journal { seed: 1892, hour: last_open_hour }]))
   play_until_stopped(tab)
   expect saved_record(tab) is none
 

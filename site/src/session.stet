@@ -47,6 +47,7 @@ pub live is_closed = @current.line == :closed
 pub live is_running = not @is_paused and not @is_closed
 pub live has_begun = @current.hour > 0 or @progress > 0.0
 
+live score = Record { trains: @current.carried, bridge: @current.design.name }
 live saved_journal = saves.find(@journal.seed)
 
 fn linked_seed() -> Seed? { Seed.of(try (try router.query("bridge")).to_int()) }
@@ -63,7 +64,7 @@ fn opening_journal() -> Journal {
 fn save() {
   @journal.hour = @current.hour
   saves.keep(@journal)
-  record.offer(Record { trains: @current.carried, bridge: @current.design.name })
+  record.offer(@score)
 
   // The address names the bridge, so that a reload finds it and a friend can be sent it.
   if linked_seed() != @journal.seed { router.replace("?bridge={@journal.seed}") }
@@ -128,6 +129,13 @@ task follow_other_tabs {
   @journal = saved
   @progress = 0.0
   pause()
+}
+
+// A game that's loaded counts too, since it may have been saved when the record couldn't be.
+task count_score {
+  restart on @score
+
+  record.offer(@score)
 }
 
 task keep_time {

@@ -55,3 +55,12 @@ test "a replacement that can't be finished in time says so" {
   expect read_text(tab, ".hold-notice").contains("closes in 4 hours")
   expect read_text(tab, ".load-tag.band-over") == "117% | 105%"
 }
+
+test "painters promise nothing for after the bridge has closed" {
+  tab = open_neglected(90)
+  tab.press("f")
+  expect read_text(tab, "#one-coat p") == "Scraped by 02:00"
+  expect read_text(tab, "#whole-job p") == "The bridge would still close at 04:00"
+  tab.press("w")
+  expect read_text(tab, "li.crew-morag small") == "Scraping Brace 6a"
+}

@@ -38,7 +38,7 @@ view CrewRow(crew: Crew) {
       <small>
         "{activity.label} "
         <BeamLink at={at}/>
-        " · free at {words.clock(outlook.free_at(@game, at))}"
+        if outlook.free_at(@game, at) is some(hour) { " · free at {words.clock(hour)}" }
       </small>
       if @game.can_recall(at) {
         <button

@@ -94,7 +94,7 @@ fn of_painting(game: Game, at: Int) -> Outcome {
 }
 
 // The hour at which the crew on a beam will have finished.
-pub fn free_at(game: Game, at: Int) -> Int {
+pub fn free_at(game: Game, at: Int) -> Int? {
   var hour = game.hour
   while beam_at_hour(game, at, hour).job is not none { hour += 1 }
   hour

@@ -1,4 +1,5 @@
 import random
+import ./crews { Crew }
 import ./design { Seed }
 import ./helpers { find, pass, sound, sound_except }
 
@@ -68,8 +69,7 @@ fn busy(seed: Seed, luck: u16) -> Game {
   game
 }
 
-// Whether the beam is as foretold at the stated hour, and wasn't an hour before. Painters' outlooks
-// don't allow for the bridge closing.
+// Whether the beam is as foretold at the stated hour, and wasn't an hour before.
 fn comes_true(take game: Game, at: Int, outcome: Outcome) -> Bool {
   end = match outcome {
     :washed_off(hour, _) => hour + 1
@@ -84,11 +84,12 @@ fn comes_true(take game: Game, at: Int, outcome: Outcome) -> Bool {
   }
 
   (was, now) = (before.surface, game.beams[at].surface)
+  if game.hour != end or (game.line == :closed) != (outcome is :too_late(_)) { return false }
+
   match outcome {
-    :too_late(_) => game.line == :closed and game.hour == end
+    :too_late(_) => before.job is not none or was.is_wet()
     :replaced(_, holds_train) =>
       before.is_cut_out() and game.beams[at].steel == 10_000 and has_held == holds_train
-    _ if game.hour < end => true
     :scraped(_) => was.coats() == 0 and now is :bare(_)
     :dry(_) => was.is_wet() and not now.is_wet() and now.coats() == was.coats()
     :washed_off(_, coat) => was.is_wet() and now.coats() < was.coats() == coat.place
@@ -103,6 +104,26 @@ test "every order turns out as its outlook said" (seed: Seed, luck: u16, place: 
     var game = copy start
     game.send(at, order)
     expect comes_true(game, at, outcome)
+  }
+}
+
+test "each crew is free just when the roster said, if that's before the closing" (
+  seed: Seed,
+  luck: u16,
+) {
+  start = busy(seed, luck)
+  for crew in Crew.all {
+    at = start.place_of(crew) else continue
+    var game = copy start
+    if free_at(start, at) is some(hour) {
+      pass(edit game, hour - 1 - game.hour)
+      expect game.place_of(crew) == at
+      pass(edit game, 1)
+      expect game.place_of(crew) is none
+    } else {
+      pass(edit game, 24)
+      expect game.line == :closed and game.place_of(crew) == at
+    }
   }
 }
 

@@ -13,7 +13,7 @@ It's written in Stet, whose pages are experimental, and it has been tried only i
 
 Press **Start**, pick a beam, and send a crew. You can give orders while the clock is paused.
 
-- **Scrape**, **Prime** and **Paint** order one coat. **Whole job** orders all that are left, but its crew stands idle while the primer dries. The line under each button says when the work will be done, or that rain will spoil it.
+- **Scrape**, **Prime** and **Paint** order one coat. **Whole job** orders all that are left, but its crew stands idle while the primer dries. The line under each button says when the work will be done, or that rain will spoil it or the bridge will close first.
 - **Replace** uses a spare beam and takes five hours. For four of them there's a gap in the bridge.
 - **Peak load** colors each beam by how near it is to its limit, and **Live forces** shows the pulls and squeezes that follow a train across.
 - The cards under the forecast say whether each coming train can cross. If one is held for 12 hours, the bridge closes.

@@ -74,30 +74,36 @@ fn of_replacing(take game: Game) -> Outcome {
   :replaced(game.hour, holds_train)
 }
 
-fn of_painting(game: Game, at: Int) -> Outcome {
-  var hour = game.hour
+fn of_painting(take game: Game, at: Int) -> Outcome {
   loop {
-    (before, after) = (beam_at_hour(game, at, hour), beam_at_hour(game, at, hour + 1))
+    before = game.beams[at]
+    game.advance()
+    if game.line == :closed { return :too_late(game.hour) }
+
+    (after, hour) = (game.beams[at], game.hour)
     if after.surface.coats() < before.surface.coats() {
       return match before.surface {
-        :wet_primer(_) => :washed_off(hour, :prime)
-        :wet_paint(_) => :washed_off(hour, :paint)
-        else => :rusted_over(hour + 1)
+        :wet_primer(_) => :washed_off(hour - 1, :prime)
+        :wet_paint(_) => :washed_off(hour - 1, :paint)
+        else => :rusted_over(hour)
       }
     }
 
-    hour += 1
     if after.job is none and not after.surface.is_wet() {
       return if after.surface is :bare(_) { :scraped(hour) } else { :dry(hour) }
     }
   }
 }
 
-// The hour at which the crew on a beam will have finished.
-pub fn free_at(game: Game, at: Int) -> Int? {
-  var hour = game.hour
-  while beam_at_hour(game, at, hour).job is not none { hour += 1 }
-  hour
+// The hour at which the crew on a beam will have finished. It's none if the bridge will close
+// first.
+pub fn free_at(take game: Game, at: Int) -> Int? {
+  while game.beams[at].job is not none {
+    if game.line == :closed { return none }
+    game.advance()
+  }
+
+  game.hour
 }
 
 // The hour at which a held train will get away. It's none if the bridge will close first.

@@ -64,3 +64,12 @@ test "painters promise nothing for after the bridge has closed" {
   tab.press("w")
   expect read_text(tab, "li.crew-morag small") == "Scraping Brace 6a"
 }
+
+test "the trains behind a hold are timed and weighed from when it ends" {
+  tab = open_bridge(seed: 1)
+  give_order(tab, "Top 1", "Replace")
+  expect read_text(tab, ".departures .caption :first-child") == "07:00 | 14:00 | 17:00 | 20:00"
+  promised = tab.texts(css(".departures small"))[1]
+  play_until(tab, "14:00")
+  expect tab.count(css(".signal.clear")) == 1 and tab.texts(css(".departures small"))[0] == promised
+}

@@ -127,11 +127,16 @@ test "each crew is free just when the roster said, if that's before the closing"
   }
 }
 
-test "the departures allow for the work that's under way" (seed: Seed, luck: u16) {
+test "the departures allow for work and for holds" (seed: Seed, luck: u16) {
   var game = busy(seed, luck)
   for coming in departures(game) {
     pass(edit game, coming.hour - game.hour)
+    expect game.hour == coming.hour and game.line is not :due(_)
     expect game.carried == coming.number and (game.line != :crossing) == coming.is_held()
-    if coming.is_held() { return }
+    expect survey.load_percent(game.forces[coming.worst], game.strengths[coming.worst])
+      == coming.percent
+
+    while game.line is :held(_) { game.advance() }
+    if game.line == :closed { return }
   }
 }

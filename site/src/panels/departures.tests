@@ -40,7 +40,7 @@ test "cutting out a beam that's needed holds a train, as the button warned" {
   tab.click("Top 1")
   expect read_text(tab, "#replacement p") == "In by 11:00. A train will have to wait"
   give_order(tab, "Top 1", "Replace")
-  expect tab.count(css(".departures .held")) == 2
+  expect read_text(tab, ".departures .held strong") == "Local"
   play_until(tab, "10:00")
   expect read_text(tab, "#carried") == "0" and read_text(tab, ".hold-notice button") == "Top 1"
   play_until(tab, "12:00")

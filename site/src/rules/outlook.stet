@@ -12,11 +12,24 @@ pub data Departure { key number: Int, train: Train, hour: Int, worst: Int, perce
 
 pub fn Departure.is_held(self) -> Bool { @percent > 100 }
 
+// A hold puts back the trains behind it. If it has no end yet, they're timed as if it ended at
+// once.
 pub fn departures(game: Game) -> List<Departure> {
-  first_hour = if game.line is :due(hour) { hour } else { game.hour }
-  List.filled_by(survey.trains_ahead, place => {
-    departure(game, game.carried + place, first_hour + place * (hours_between_trains + 1))
-  })
+  var found = List<Departure>()
+  var hour = if game.line is :due(due_hour) { due_hour } else { game.hour }
+  for place in 0..survey.trains_ahead {
+    coming = departure(game, game.carried + place, hour)
+    if coming.is_held() { hour = release_hour(game_at_hour(game, hour)) else hour }
+    hour += hours_between_trains + 1
+    found.push(coming)
+  }
+
+  found
+}
+
+fn game_at_hour(take game: Game, hour: Int) -> Game {
+  for _ in 0..hour - game.hour { game.advance() }
+  game
 }
 
 fn departure(game: Game, number: Int, hour: Int) -> Departure {

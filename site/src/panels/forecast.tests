@@ -19,3 +19,9 @@ test "night falls, and the next day's gale is forecast" {
   expect tab.count(css(".scene.night")) == 1 and read_text(tab, "#day").lower_ascii() == "day 2"
   expect read_text(tab, ".weather-gale .when") == "15 | 16 | 17 | 18"
 }
+
+test "what a gale does can be found out without a mouse" {
+  tab = open_bridge()
+  tab.press_in("How to play", "enter")
+  expect tab.has_text(css(".handbook"), "Spray triples the rust")
+}

@@ -1,5 +1,5 @@
 import test_tabs { css }
-import ../playing { open_bridge, play_until, read_text }
+import ../playing { open_bridge, open_neglected, play_until, read_text }
 
 with test_tabs
 
@@ -24,4 +24,17 @@ test "what a gale does can be found out without a mouse" {
   tab = open_bridge()
   tab.press_in("How to play", "enter")
   expect tab.has_text(css(".handbook"), "Spray triples the rust")
+}
+
+test "every tooltip is on a button, or its advice is in the handbook" {
+  tab = open_neglected(each(19, 82, 94))
+  tab.press("f")
+  tab.press_in("How to play", "enter")
+  hours = tab.count(css(".forecast li"))
+  expect tab.count(css("[data-tip]:not(button)")) == hours
+  for place in 1..=hours {
+    tip = tab.attribute(css(".forecast li:nth-child({place})"), "data-tip") else ""
+    advice = tip.cut_text(". ").1 else panic("the hour has no advice")
+    expect tab.has_text(css(".handbook"), advice)
+  }
 }

@@ -20,6 +20,17 @@ table icon_for(weather: Weather, is_night: Bool) -> icons.Drawing {
   :fair   | false => icons.sun
 }
 
+// What the forecast's tooltips say, for those with no pointer.
+pub view WeatherKey() {
+  for weather in Weather.all {
+    <p>
+      <Icon name={icon_for(weather, false)}/>
+      <strong>" {weather.label}. "</strong>
+      {advice(weather)}
+    </p>
+  }
+}
+
 pub view Forecast() {
   live game = session.current
 

@@ -6,6 +6,7 @@ import ../rules/beam { replacement_hours }
 import ../rules/game { patience_hours, trains_per_spare }
 import ../rules/surface { paint_drying_hours, primer_drying_hours }
 import ../session
+import ./forecast { WeatherKey }
 
 pub view Handbook() {
   var is_open = false
@@ -65,6 +66,10 @@ view Chapters() {
         "beam, and you earn a spare every {trains_per_spare} trains. After the first hour there's "
         "a gap, and the rest of the frame carries its load. The new beam still needs its coats."
       </p>
+    </section>
+    <section class="wide">
+      <h3>"Weather"</h3>
+      <WeatherKey/>
     </section>
   </div>
 }

@@ -24,7 +24,7 @@ Press **Start**, pick a beam, and send a crew. You can give orders while the clo
 
 These are proved of the code in site/src/rules, for every game, in calls that return. Each says where its proof stops.
 
-- **A train is held whenever the calculated forces would overload any beam,** and only then. Those forces are always the ones for that train and for the steel that's there now, and no pull or squeeze at any step of its crossing is greater. The calculation itself is only tested, including the choice of steps, and that no peak is too high.
+- **A train is held whenever the calculated forces would overload any beam,** and only then. Those forces are always the ones for that train and for the steel that's there now, and each is just the greatest pull or squeeze at any step of its crossing. The calculation at each step is only tested, and so is the choice of steps.
 - **Coats count only in the order of scraping, primer and paint.** A beam gains at most one in an hour, only from a crew with that order, and never on top of a wet one. Primer and paint don't go on in the rain, and are wet for three hours and two. That scraping takes two hours, and that painters leave when they're done, is only tested.
 - **Paint stops further loss without restoring steel.** A beam that begins an hour with paint on it ends with just the same steel, unless riveters are replacing it. A rusty one loses all that the hour's spray can take. How much scraping and primer slow that is only tested.
 - **A coat lasts.** Rain washes off only a wet one. Unless the beam is replaced, scraped steel lasts 8 hours, primer 24, and dry paint until the spray has worn through all of it.

@@ -41,6 +41,10 @@ spec fn covers(peaks: [Int], forces: [F64]) -> Bool {
   }
 }
 
+spec fn reaches(forces: [F64], at: Int, peak: Int) -> Bool {
+  forces.get(at) is some(force) and force.abs().round().to_int() == peak
+}
+
 // The greatest pull or squeeze in each member while the train crosses, to the nearest kilonewton.
 // Forces change along straight lines between whole steps, so no peak lies between two of them.
 pub fn peak_forces(frame: Frame, strengths: [Int], train: Train) -> List<Int> {
@@ -51,16 +55,29 @@ pub fn peak_forces(frame: Frame, strengths: [Int], train: Train) -> List<Int> {
     covers(result, forces_at(frame, Solver(frame, strengths), train, F64(step)))
   }
 
+  // No train is held for a force that it never causes.
+  claim every at, peak in result {
+    peak == 0 or any step in 0..=last_step(frame, train) {
+      reaches(forces_at(frame, Solver(frame, strengths), train, F64(step)), at, peak)
+    }
+  }
+
   solver = Solver(frame, strengths)
   var peaks = List.filled(strengths.size, 0)
   for step in 0..=last_step(frame, train) {
     invariant every done in 0..step { covers(peaks, forces_at(frame, solver, train, F64(done))) }
+    invariant every at, peak in peaks {
+      peak == 0 or any done in 0..step {
+        reaches(forces_at(frame, solver, train, F64(done)), at, peak)
+      }
+    }
 
     forces = forces_at(frame, solver, train, F64(step))
     spec before = peaks
     for i, force in forces {
       invariant covers(peaks, forces[..i])
       invariant peaks.size == before.size and every at, peak in before { peak <= peaks[at] }
+      invariant every at, peak in peaks { peak == before[at] or reaches(forces, at, peak) }
 
       rounded = force.abs().round().to_int() else panic("the frame's equations had no answer")
       peaks[i] = max(peaks[i], rounded)

@@ -19,7 +19,7 @@ pub fn departures(game: Game) -> List<Departure> {
   var hour = if game.line is :due(due_hour) { due_hour } else { game.hour }
   for place in 0..survey.trains_ahead {
     coming = departure(game, game.carried + place, hour)
-    if coming.is_held() { hour = release_hour(game_at_hour(game, hour)) else hour }
+    if coming.is_held() { hour = release_hour(game_at_hour(copy game, hour)) else hour }
     hour += hours_between_trains + 1
     found.push(coming)
   }

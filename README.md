@@ -25,8 +25,8 @@ Press **Start**, pick a beam, and send a crew. You can give orders while the clo
 These are proved of the code in site/src/rules, for every game, in calls that return. Each says where its proof stops.
 
 - **A train is held whenever the calculated forces would overload any beam,** and only then. Those forces are always the ones for that train and for the steel that's there now, and each is just the greatest pull or squeeze at any step of its crossing. The calculation at each step is only tested, and so is the choice of steps.
-- **Coats count only in the order of scraping, primer and paint.** A beam gains at most one in an hour, only from a crew with that order, and never on top of a wet one. Primer and paint don't go on in the rain, and are wet for three hours and two. That scraping takes two hours, and that painters leave when they're done, is only tested.
-- **Paint stops further loss without restoring steel.** A beam that begins an hour with paint on it ends with just the same steel, unless riveters are replacing it. A rusty one loses all that the hour's spray can take. How much scraping and primer slow that is only tested.
+- **Coats count only in the order of scraping, primer and paint.** A beam gains at most one in an hour, only from a crew with that order, and never on top of a wet one. Primer and paint don't go on in the rain, and are wet for three hours and two. Scraping takes two hours, and painters who aren't recalled leave just when their order has no work left.
+- **Paint stops further loss without restoring steel.** A beam that begins an hour with paint on it ends with just the same steel, unless riveters are replacing it. A rusty one loses all that the hour's spray can take, a new or scraped one half of that, and a primed one a quarter.
 - **A coat lasts.** Rain washes off only a wet one. Unless the beam is replaced, scraped steel lasts 8 hours, primer 24, and dry paint until the spray has worn through all of it.
 - **Only a finished replacement brings back strength.** Strength is in proportion to steel. The beam has none from the end of the riveters' first hour to the end of their fifth, and then has all of a new one's. They can't be recalled once they've cut.
 - **A replacement uses one spare.** There are two at first, and one more for every eighth train. The only other way to gain one is to recall its riveters, and the stock is never negative.

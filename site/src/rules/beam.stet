@@ -1,6 +1,8 @@
 // The condition of one beam. Only the functions here can change its steel or its surface.
 import ./crews { Activity, Crew, Job, Order }
-import ./promises { keeps_coat_rules, keeps_rust_rules, keeps_steel_rules, keeps_surface_rules }
+import ./promises {
+  keeps_coat_rules, keeps_painter_rules, keeps_rust_rules, keeps_steel_rules, keeps_surface_rules,
+}
 import ./surface { Surface }
 import ./weather { Weather }
 
@@ -81,6 +83,7 @@ pub fn Beam.after_hour(self, exposure: u8, weather: Weather) -> Beam {
   claim keeps_coat_rules(self, result)
   claim keeps_surface_rules(self, result, exposure, weather)
   claim keeps_rust_rules(self, result, exposure, weather)
+  claim keeps_painter_rules(self, result, weather)
 
   // No crew turns up unasked or changes its order.
   claim if result.job is some(job) { @job?.crew == job.crew and @job?.order == job.order }

@@ -7,7 +7,7 @@ import ./crews { Activity, Crew, Order, Trade }
 import ./design { Design, Seed }
 import ./loading
 import ./neglect
-import ./promises { keeps_coat_rules, keeps_rust_rules, keeps_steel_rules, keeps_surface_rules }
+import ./promises { keeps_coat_rules, keeps_painter_rules, keeps_rust_rules, keeps_steel_rules, keeps_surface_rules }
 import ./trains { Train }
 import ./weather
 
@@ -220,6 +220,10 @@ pub fn Game.advance(edit self) {
       keeps_surface_rules(before, @beams[i], @design.exposures[i], old @weather())
         and keeps_rust_rules(before, @beams[i], @design.exposures[i], old @weather())
     }
+  }
+
+  claim if is_open {
+    every i, before in old @beams { keeps_painter_rules(before, @beams[i], old @weather()) }
   }
 
   // Whatever the rules of steel allow, a beam gets stronger only as its riveters finish.

@@ -1,6 +1,7 @@
 // What an hour may do to a beam, as README.md promises it. Only claims use this file. It spells out
 // its cases and figures, so that a slip in the code's helpers or constants can't change it too.
 import ./beam { Beam }
+import ./crews { Order }
 import ./surface { Surface }
 import ./weather { Weather }
 
@@ -65,12 +66,41 @@ spec fn has_aged(before: Surface, after: Surface, wear: Int, is_raining: Bool) -
   }
 }
 
-// Rust takes all the steel that the salt can, and no surface does worse.
+// Painters stay just as long as their order has work left, and an hour of scraping counts once.
+pub spec fn keeps_painter_rules(before: Beam, after: Beam, sky: Weather) -> Bool {
+  job = before.job else return after.job is none
+  if job.order == :replace { return true }
+  if not has_work_left(job.order, after.surface) { return after.job is none }
+
+  kept = after.job else return false
+  if fresh_coat(before, sky) is not none { return kept.hours_worked == 0 }
+
+  has_scraped = before.surface is :rusty | :mill_scale and job.order is :scrape | :all_coats
+  kept.hours_worked == job.hours_worked + (if has_scraped { 1 } else { 0 })
+}
+
+spec fn has_work_left(order: Order, surface: Surface) -> Bool {
+  match surface {
+    :rusty | :mill_scale => order is :scrape | :all_coats
+    :bare(_) => order is :prime | :all_coats
+    :wet_primer(_) => order == :all_coats
+    :primed(_) => order is :paint | :all_coats
+    :wet_paint(_) | :painted(_) => false
+  }
+}
+
+// A rusty beam loses all that the salt can take, a new or scraped one half, a primed one a quarter.
 pub spec fn keeps_rust_rules(before: Beam, after: Beam, exposure: u8, sky: Weather) -> Bool {
   if before.job?.order == :replace { return true }
 
-  least = max(0, before.steel - salt(exposure, sky))
-  if before.surface == :rusty { after.steel == least } else { after.steel >= least }
+  loss = match before.surface {
+    :rusty => salt(exposure, sky)
+    :mill_scale | :bare(_) => salt(exposure, sky) / 2
+    :wet_primer(_) | :primed(_) => salt(exposure, sky) / 4
+    :wet_paint(_) | :painted(_) => 0
+  }
+
+  after.steel == max(0, before.steel - loss)
 }
 
 spec fn salt(exposure: u8, sky: Weather) -> Int {

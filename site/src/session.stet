@@ -81,7 +81,7 @@ pub fn start_new_bridge() {
   // This draws from every bridge but the present one.
   present = @current.design.seed
   drawn = Seed((present + Random.below(last_seed - 1)) % last_seed + 1)
-  start(saves.first_unplayed(present, drawn) else drawn)
+  start(saves.first_unplayed(present, drawn) else panic("only a few bridges have games"))
 }
 
 fn start(seed: Seed) {

@@ -39,3 +39,9 @@ pub fn first_unplayed(shelf: [Journal], present: Seed, drawn: Seed) -> Seed? {
 
 expect first_unplayed([], 1, 5) == 5
 expect first_unplayed([Journal { seed: 2 }, Journal { seed: 9999 }], 1, 9999) == 3
+
+test "a bridge is found even if all the next ones are taken" (drawn: Seed) {
+  in_a_row = List.filled_by(11, step => Seed((drawn - 1 + step) % 9999 + 1))
+  shelf = in_a_row[1..10].map(seed => Journal { seed })
+  expect first_unplayed(shelf, drawn, drawn) == in_a_row[10]
+}

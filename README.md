@@ -9,6 +9,16 @@ It's written in Stet, whose pages are experimental, and it has been tried only i
     stet prove          # proves the claims
     stet release        # writes the site to site/dist
 
+## Questions for the owner
+
+The brief doesn't settle these. Changing any of the first three would alter saved games.
+
+- **Should a gap in the deck always hold a train?** Only the forces decide now, so a train crosses a missing deck beam if the rest of the frame can bear it.
+- **Should painters refuse a beam that has rusted through?** They take the order now, though it can do no good.
+- **Should washed-off primer leave scraped steel?** The beam now has to be scraped again.
+- **Should players be able to list their saved games?** Only a bridge's number leads back to one now, and a ninth game drops the oldest without asking, even if it's open and newer ones are closed.
+- **Should Replace say whether it ends a hold?** It now says "A train will have to wait" for the right beam and the wrong one alike, and the red notice tells them apart.
+
 ## How to play
 
 Press **Start**, pick a beam, and send a crew. You can give orders while the clock is paused.
@@ -27,7 +37,7 @@ These are proved of the code in site/src/rules, for every game, in calls that re
 - **A train is held whenever the calculated forces would overload any beam,** and only then. Those forces are always the ones for that train and for the steel that's there now, and each is just the greatest pull or squeeze at any step of its crossing. The calculation at each step is only tested, and so is the choice of steps.
 - **Coats count only in the order of scraping, primer and paint.** A beam gains at most one in an hour, only from a crew with that order, and never on top of a wet one. Primer and paint don't go on in the rain, and are wet for three hours and two. Scraping takes two hours, and painters who aren't recalled leave just when their order has no work left.
 - **Paint stops further loss without restoring steel.** A beam that begins an hour with paint on it ends with just the same steel, unless riveters are replacing it. A rusty one loses all that the hour's spray can take, a new or scraped one half of that, and a primed one a quarter.
-- **A coat lasts.** Rain washes off only a wet one. Unless the beam is replaced, scraped steel lasts 8 hours, primer 24, and dry paint until the spray has worn through all of it.
+- **A coat lasts.** Rain spoils only a wet one: primer goes back to rust, and paint to freshly dried primer. Unless the beam is replaced, scraped steel lasts 8 hours, primer 24, and dry paint until the spray has worn through all of it.
 - **Only a finished replacement brings back strength.** Strength is in proportion to steel. The beam has none from the end of the riveters' first hour to the end of their fifth, and then has all of a new one's. They can't be recalled once they've cut.
 - **A replacement uses one spare.** There are two at first, and one more for every eighth train. The only other way to gain one is to recall its riveters, and the stock is never negative.
 - **The bridge closes when a train has been held for 12 hours,** no sooner and no later. After that the game never changes, and no crew can be sent or recalled.
@@ -58,6 +68,6 @@ Nothing is proved never to panic. It's checked at run time that an order names a
 - site/src/session.stet has the game in play and its clock.
 - site/src/picture draws the SVG, and site/src/panels has the HTML around it.
 
-A game is saved as its orders, and played again on loading. So a change to the rules or the generator changes saved games, and one whose orders no longer fit starts afresh.
+A game is saved as its orders, and played again on loading. So a change to the rules or the generator changes saved games, and one whose orders no longer fit starts afresh. A recall that no longer fits is skipped.
 
 The page uses Stet's look, icons, data table, zoomable, dialog, tabs, toasts, tooltips and shortcuts. The forecast, the crews and the coming trains are short lists in a fixed order, so they don't use the data table.

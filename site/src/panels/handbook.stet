@@ -39,7 +39,7 @@ view Chapters() {
       <p>
         "A beam's load is the most that the next four trains would ask of it, as a share of what "
         "it can bear now. As rust thins it, it can bear less, and it hands some of its force to "
-        "its neighbors. Any beam at 75% or more is tagged in the picture."
+        "its neighbors. The Paintwork view tags any beam at 75% or more."
       </p>
     </section>
     <section>

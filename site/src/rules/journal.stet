@@ -21,7 +21,8 @@ pub fn Journal.includes(self, earlier: Journal) -> Bool {
     and @entries[earlier.entries.size..].all(entry => entry.hour >= earlier.hour)
 }
 
-// It's none if the journal has an order that couldn't have been given.
+// It's none if the journal sends a crew that couldn't have gone. A recall that couldn't have been
+// made changes nothing, as in play.
 pub fn Journal.replay(self) -> Game? {
   var game = Game(@seed)
   for entry in @entries {

@@ -124,6 +124,15 @@ test "play that couldn't be saved isn't undone when another tab saves another br
   expect read_text(tab, "#clock") == "08:00"
 }
 
+// A browser has no lock on its storage, so a tab that saves at the same moment can put back an
+// earlier state of this one's game.
+test "a save that's overwritten doesn't turn the clock back" {
+  tab = open_bridge()
+  play_until(tab, "08:00")
+  tab.store(:local, "games", json.encode([Journal { seed: 1892, hour: 1 }]))
+  expect read_text(tab, "#clock") == "08:00"
+}
+
 // Random numbers are the same on every run, and here they draw bridge 6013.
 test "a new bridge is never one whose game is being kept" {
   (kept, opened) = each((5, 6013), (6013, 6014))

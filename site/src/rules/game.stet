@@ -7,7 +7,9 @@ import ./crews { Activity, Crew, Order, Trade }
 import ./design { Design, Seed }
 import ./loading
 import ./neglect
-import ./promises { keeps_coat_rules, keeps_painter_rules, keeps_rust_rules, keeps_steel_rules, keeps_surface_rules }
+import ./promises {
+  keeps_coat_rules, keeps_painter_rules, keeps_rust_rules, keeps_steel_rules, keeps_surface_rules,
+}
 import ./trains { Train }
 import ./weather
 

@@ -17,6 +17,7 @@ The brief doesn't settle these. Changing any of the first three would alter save
 - **Should painters refuse a beam that has rusted through?** They take the order now, though it can do no good.
 - **Should washed-off primer leave scraped steel?** The beam now has to be scraped again.
 - **Should players be able to list their saved games?** Only a bridge's number leads back to one now, and a ninth game drops the oldest without asking, even if it's open and newer ones are closed.
+- **Should a tab force a save that the browser's storage once refused?** If another tab has saved since, it now shows a notice and saves nothing more until it's reloaded, which loses its unsaved play. That's Stet's safeguard, and forcing the save could erase what another tab or a newer version of the page wrote.
 - **Should Replace say whether it ends a hold?** It now says "A train will have to wait" for the right beam and the wrong one alike, and the red notice tells them apart.
 
 ## How to play

@@ -55,14 +55,22 @@ test "the signal goes by the model's forces all through a game" (seed: Seed, luc
   }
 }
 
+fn with_gaps(seed: Seed, luck: Int) -> Game {
+  design = Design(seed)
+  var beams = List.filled(design.strengths.size, Beam(10_000, :rusty)), rng = random.new(luck)
+  for _ in 0..2 + rng.below(7) { beams[rng.below(beams.size)] = Beam(0, :rusty) }
+  Game.of(design, beams)
+}
+
 test "with several beams rusted through, the signal goes by the model's forces" (
   seed: Seed,
   luck: u16,
 ) {
-  design = Design(seed)
-  var beams = List.filled(design.strengths.size, Beam(10_000, :rusty)), rng = random.new(luck)
-  for _ in 0..2 + rng.below(7) { beams[rng.below(beams.size)] = Beam(0, :rusty) }
-  expect_model_forces(Game.of(design, beams))
+  expect_model_forces(with_gaps(seed, luck))
+}
+
+test "missing beams take no load off a frame that can barely stand" {
+  expect_model_forces(with_gaps(3, 20))
 }
 
 // If the model let every frame with a gap fall, the tests above would compare little.

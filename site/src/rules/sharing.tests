@@ -73,6 +73,12 @@ test "missing beams take no load off a frame that can barely stand" {
   expect_model_forces(with_gaps(3, 20))
 }
 
+// Few frames are close to falling, so it takes many to be sure of meeting some.
+test "a thousand bridges with gaps all have the model's forces" {
+  set_time_limit(120s)
+  for seed in 1..=1000 { expect_model_forces(with_gaps(seed, seed)) }
+}
+
 // If the model let every frame with a gap fall, the tests above would compare little.
 test "the model's bowstring falls only without one of the four beams at its ends" {
   game = Game(1)

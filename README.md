@@ -49,7 +49,7 @@ These are proved of the code in site/src/rules, for every game, in calls that re
 
 The rest is only tested:
 
-- **The forces, and how the load is shared.** Small frames are compared with answers worked out by hand. Generated bridges are compared, beam by beam, with a slow model that uses another method and none of the solver's code (least_work.tests). That's done on corroded bridges, with beams missing, and through whole games. Where the model's frame would fall, the game has to find an overload. Both take the bridge to be the same ideal truss.
+- **The forces, and how the load is shared.** Small frames are compared with answers worked out by hand. Generated bridges are compared, beam by beam, with a slow model that uses another method and none of the solver's code (least_work.tests). That's done on corroded bridges, with beams missing, and through whole games. Where the model's frame would fall, the game has to find an overload. Both take the bridge to be the same ideal truss. They can differ in a frame that's so near to falling that a beam has some 25 times its limit, and there both hold the train.
 - **The generated bridges, trains and weather,** the forecasts, and that painting by load beats painting by looks.
 - **Loading a game, the record, two tabs at once, a browser whose storage is full, and all that the page shows.**
 

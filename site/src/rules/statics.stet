@@ -9,7 +9,8 @@ const stiffness_per_strength = 1400.0
 
 // A missing member keeps a trace of stiffness, so that the equations always have an answer. If the
 // frame can stand without it, its force comes out as nothing. If it can't, its force stays large.
-const least_strength = 0.000_01
+// With much more, it props up a frame that's near to falling. At 1.0e-11, rounding can swallow it.
+const least_strength = 1.0e-8
 
 // Supports are springs that are too stiff to move.
 const support_stiffness = 1.0e18

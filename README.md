@@ -9,17 +9,6 @@ It's written in Stet, whose pages are experimental, and it has been tried only i
     stet prove          # proves the claims
     stet release        # writes the site to site/dist
 
-## Questions for the owner
-
-The brief doesn't settle these. Changing any of the first three would alter saved games.
-
-- **Should a gap in the deck always hold a train?** Only the forces decide now, so a train crosses a missing deck beam if the rest of the frame can bear it.
-- **Should painters refuse a beam that has rusted through?** They take the order now, though it can do no good.
-- **Should washed-off primer leave scraped steel?** The beam now has to be scraped again.
-- **Should players be able to list their saved games?** Only a bridge's number leads back to one now, and a ninth game drops the oldest without asking, even if it's open and newer ones are closed.
-- **Should a tab force a save that the browser's storage once refused?** If another tab has saved since, it now shows a notice and saves nothing more until it's reloaded, which loses its unsaved play. That's Stet's safeguard, and forcing the save could erase what another tab or a newer version of the page wrote.
-- **Should Replace say whether it ends a hold?** It now says "A train will have to wait" for the right beam and the wrong one alike, and the red notice tells them apart.
-
 ## How to play
 
 Press **Start**, pick a beam, and send a crew. You can give orders while the clock is paused.
@@ -58,10 +47,17 @@ Nothing is proved never to panic. It's checked at run time that an order names a
 ## Where the brief was silent
 
 - Paint wears away under spray, in about three days at the deck and longer above it, and then the beam rusts again. No steel is lost while any paint is left. Otherwise the job could be finished.
-- Rain washes off a wet coat. Scraped steel rusts over in 8 hours, and primer in 24. A new beam needs all three coats.
-- A coat that's out of order can't be ordered, so no work is wasted on it.
+- A hold may last 12 hours. Only the forces hold a train, so it may cross a gap in the deck.
+- Rain washes off a wet coat, and washed-off primer leaves rust. Scraped steel rusts over in 8 hours, and primer in 24. A new beam needs all three coats.
+- A coat that's out of order can't be ordered. But painters take an order on a beam that has rusted through, though it can do no good.
 - Trains get heavier and gales more frequent, so every bridge closes in the end.
 - The bridge is a flat, pin-jointed truss. A beam has the same limit pulled or squeezed, with no buckling, and forces are rounded to the nearest kilonewton. The sag in the picture is exaggerated.
+
+## Limits of saved games
+
+- There's no list of saved games, so only a bridge's number leads back to one. A ninth game drops the oldest without asking, even if it's open.
+- A tab never forces a save that the browser's storage refused. If another tab has saved since, it shows a notice and saves nothing more until it's reloaded, which loses its unsaved play.
+- A saved recall that doesn't fit is skipped. A game with any other order that doesn't fit starts afresh.
 
 ## The code
 
@@ -69,6 +65,6 @@ Nothing is proved never to panic. It's checked at run time that an order names a
 - site/src/session.stet has the game in play and its clock.
 - site/src/picture draws the SVG, and site/src/panels has the HTML around it.
 
-A game is saved as its orders, and played again on loading. So a change to the rules or the generator changes saved games, and one whose orders no longer fit starts afresh. A recall that no longer fits is skipped.
+A game is saved as its orders, and played again on loading. So a change to the rules or the generator changes saved games.
 
 The page uses Stet's look, icons, data table, zoomable, dialog, tabs, toasts, tooltips and shortcuts. The forecast, the crews and the coming trains are short lists in a fixed order, so they don't use the data table.

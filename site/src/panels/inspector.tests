@@ -1,5 +1,5 @@
 import test_tabs { BrowserTab, css }
-import ../playing { open_bridge, play_until, read_text }
+import ../playing { give_order, open_bridge, play_until, read_text }
 
 with test_tabs
 
@@ -88,4 +88,36 @@ test "each gauge is as long as its figure" {
   tab.press_in("Brace 4b", "space")
   expect tab.attribute(css("#steel .bar div"), "style")?.contains("width: 81%") == true
   expect tab.attribute(css("#load .bar div"), "style")?.contains("width: 65%") == true
+}
+
+const no_handover = "It's handing no load to the beams around it."
+
+test "a needed beam that's cut out must bear the same in every hour, and hands over nothing" {
+  (seed, force) = each((1, "3,957"), (6025, "4,148"))
+  tab = open_bridge(seed: seed)
+  give_order(tab, "Deck 1", "Replace")
+  for time in ["07:00", "08:00", "09:00", "10:00"] {
+    play_until(tab, time)
+    expect read_text(tab, "#load small") == "Must bear {force} kN"
+    expect read_text(tab, "#handover") == no_handover
+  }
+}
+
+test "the beam beside a gap keeps its figures while the train waits" {
+  tab = open_bridge(seed: 1)
+  tab.click(css(".member[aria-label='Deck 1']"))
+  expect read_text(tab, "#replacement p") == "In by 11:00. A train will have to wait"
+  tab.click("Replace")
+  play_until(tab, "07:00")
+  expect tab.count(css(".hold-notice")) == 1
+
+  play_until(tab, "09:00")
+  tab.click(css(".member[aria-label='Top 1']"))
+  expect read_text(tab, "#load small") == "Must bear 5,432 kN"
+  expect read_text(tab, "#handover") == no_handover
+
+  play_until(tab, "10:00")
+  expect tab.count(css(".hold-notice")) == 1
+  play_until(tab, "11:00")
+  expect tab.count(css(".signal.clear")) == 1
 }

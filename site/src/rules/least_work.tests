@@ -2,17 +2,18 @@
 //
 // They find how far the joints move. This works the other way: of all the sets of forces that
 // balance at the joints, it finds the one that stores the least energy, which is the one that a
-// real frame takes. Its supports are rigid, and a missing member is simply left out.
+// real frame takes. The missing members are all taken to be of one size, and their energy counts
+// before any of the steel's, so they get only what the steel can't balance.
 import ./frame { Frame }
 import ./trains { Train }
 
 const nearly_zero = 1.0e-9
 
-// Each member's greatest pull or squeeze as the train crosses. It's none if the frame would fall.
-pub fn peaks(frame: Frame, strengths: [Int], train: Train) -> List<F64>? {
+// Each member's greatest pull or squeeze as the train crosses.
+pub fn peaks(frame: Frame, strengths: [Int], train: Train) -> List<F64> {
   var found = List.filled(strengths.size, 0.0)
   for step in 0..=2 * frame.deck_joints + train.vehicles.size {
-    for i, force in try forces(frame, strengths, deck_loads(frame, train, step)) {
+    for i, force in forces(frame, strengths, deck_loads(frame, train, step)) {
       found[i] = max(found[i], force.abs())
     }
   }
@@ -32,21 +33,42 @@ pub fn deck_loads(frame: Frame, train: Train, step: Int) -> List<F64> {
   loads
 }
 
-// Each member's pull. It's none if no forces can balance the loads.
-pub fn forces(frame: Frame, strengths: [Int], loads: [F64]) -> List<F64>? {
-  balanced = try solve(balance_equations(frame, strengths, loads))
-  gives = List.filled_by(strengths.size, i => {
-    (east, up) = span(frame, frame.members[i].from, frame.members[i].to)
-    if strengths[i] == 0 { 0.0 } else { east.hypot(up) / F64(strengths[i]) }
+// Each member's pull.
+pub fn forces(frame: Frame, strengths: [Int], loads: [F64]) -> List<F64> {
+  var steel = List<Int>(), gaps = List<Int>()
+  var steel_gives = List.filled(strengths.size, 0.0), gap_gives = List.filled(strengths.size, 0.0)
+  for i, member in frame.members {
+    (east, up) = span(frame, member.from, member.to)
+    if strengths[i] > 0 {
+      steel.push(i)
+      steel_gives[i] = east.hypot(up) / F64(strengths[i])
+    } else {
+      gaps.push(i)
+      gap_gives[i] = east.hypot(up)
+    }
+  }
+
+  // The steel is solved for first, so its free sets put no force in a gap.
+  balanced = solve(balance_equations(frame, loads), steel + gaps)
+
+  // The second round takes out the first one's rounding.
+  var best = balanced.one
+  for _ in 0..2 {
+    best = least_energy(gap_gives, best, balanced.free_sets_of(gaps))
+    best = least_energy(steel_gives, best, balanced.free_sets_of(steel))
+  }
+
+  best
+}
+
+// The energy is least when adding a little of any free set wouldn't change it.
+fn least_energy(gives: [F64], take best: List<F64>, free_sets: [List<F64>]) -> List<F64> {
+  equations = free_sets.map(set => {
+    free_sets.map(other => work(gives, set, other)) + [-work(gives, set, best)]
   })
 
-  // The energy is least when adding a little of any free set wouldn't change it.
-  amounts = try solve(balanced.free_sets.map(set => {
-    balanced.free_sets.map(other => work(gives, set, other)) + [-work(gives, set, balanced.one)]
-  }))
-
-  var best = balanced.one
-  for k, set in balanced.free_sets {
+  amounts = solve(equations, List.filled_by(free_sets.size, k => Int(k)))
+  for k, set in free_sets {
     for i, force in set { best[i] += amounts.one[k] * force }
   }
 
@@ -64,12 +86,13 @@ fn span(frame: Frame, near: Int, far: Int) -> (F64, F64) {
 }
 
 // There's an equation for each way that a joint could move, and an unknown for each member.
-fn balance_equations(frame: Frame, strengths: [Int], loads: [F64]) -> List<List<F64>> {
+fn balance_equations(frame: Frame, loads: [F64]) -> List<List<F64>> {
+  unknowns = frame.members.size
   var equations = List<List<F64>>()
   for near, joint in frame.joints {
-    var eastward = List.filled(strengths.size, 0.0), upward = List.filled(strengths.size, 0.0)
+    var eastward = List.filled(unknowns, 0.0), upward = List.filled(unknowns, 0.0)
     for i, member in frame.members {
-      if strengths[i] == 0 or (member.from != near and member.to != near) { continue }
+      if member.from != near and member.to != near { continue }
       (east, up) = span(frame, near, if member.from == near { member.to } else { member.from })
       (eastward[i], upward[i]) = (east / east.hypot(up), up / east.hypot(up))
     }
@@ -81,34 +104,38 @@ fn balance_equations(frame: Frame, strengths: [Int], loads: [F64]) -> List<List<
   equations
 }
 
-// Every answer is `one`, plus any amount of each of the `free_sets`.
-data Answers { one: List<F64>, free_sets: List<List<F64>> }
+// Every answer is `one`, plus any amount of each of the `free_sets`. There's a set for each unknown
+// that the equations leave free.
+data Answers { one: List<F64>, free_sets: Map<Int, List<F64>> = Map() }
 
-// Each row has an equation's factors, and then its right side. It's none if they can't all be met.
-fn solve(take rows: List<List<F64>>) -> Answers? {
-  if rows.is_empty() { return Answers { one: [], free_sets: [] } }
+fn Answers.free_sets_of(self, unknowns: [Int]) -> List<List<F64>> {
+  unknowns.filter_map(unknown => @free_sets.get(unknown))
+}
 
-  unknowns = rows[0].size - 1
-  pivots = eliminate(edit rows, unknowns)
-  if rows[pivots.size..].any(row => row[unknowns].abs() > nearly_zero) { return none }
+// Each row has an equation's factors, and then its right side. `order` has all of the unknowns, and
+// the later ones are left free where there's a choice.
+fn solve(take rows: List<List<F64>>, order: [Int]) -> Answers {
+  unknowns = order.size
+  pivots = eliminate(edit rows, order)
+  if pivots.size < rows.size { panic("the frame would fall even with all of its members") }
 
-  var answers = Answers { one: List.filled(unknowns, 0.0), free_sets: [] }
+  var answers = Answers { one: List.filled(unknowns, 0.0) }
   for row, pivot in pivots { answers.one[pivot] = rows[row][unknowns] }
   for free in 0..unknowns {
     if pivots.has(free) { continue }
     var set = List.filled(unknowns, 0.0)
     set[free] = 1.0
     for row, pivot in pivots { set[pivot] = -rows[row][free] }
-    answers.free_sets.push(set)
+    answers.free_sets[free] = set
   }
 
   answers
 }
 
 // Gauss-Jordan elimination. It returns the unknown that each of the first rows is solved for.
-fn eliminate(edit rows: List<List<F64>>, unknowns: Int) -> List<Int> {
+fn eliminate(edit rows: List<List<F64>>, order: [Int]) -> List<Int> {
   var pivots = List<Int>()
-  for column in 0..unknowns {
+  for column in order {
     next = pivots.size
     if next == rows.size { break }
     for row in next + 1..rows.size {

@@ -7,6 +7,7 @@ import ./helpers { pass }
 import ./least_work
 import ./loading
 import ./statics { Solver }
+import ./survey
 import ./trains
 
 // In kilonewtons, where forces run to thousands.
@@ -18,21 +19,28 @@ test "a corroded bridge shares its load as the model does" (seed: Seed, rust: u1
   strengths = design.strengths.map(strength => strength * (1 + rng.below(100)) / 100)
 
   loads = least_work.deck_loads(design.frame, train, step % 26)
-  expected = least_work.forces(design.frame, strengths, loads) else panic("the bridge fell")
+  expected = least_work.forces(design.frame, strengths, loads)
   solver = Solver(design.frame, strengths)
   for i, force in loading.forces_at(design.frame, solver, train, F64(step % 26)) {
     expect (force - expected[i]).abs() <= tolerance
   }
 }
 
-// The game rounds its forces. If the frame would fall, it has to find some beam overloaded.
-fn expect_model_forces(game: Game) {
-  peaks = least_work.peaks(game.design.frame, game.strengths, game.train()) else {
-    expect not game.overloaded().is_empty()
-    return
+fn expect_rounded(shown: Int, force: F64) { expect (F64(shown) - force).abs() <= 0.5 + tolerance }
+
+fn would_fall(strengths: [Int], forces: [F64]) -> Bool {
+  for i, force in forces {
+    if strengths[i] == 0 and force.abs() > 1.0e-6 { return true }
   }
 
-  for i, peak in peaks { expect (F64(game.forces[i]) - peak).abs() <= 0.5 + tolerance }
+  false
+}
+
+// If the frame would fall, the game has to find some beam overloaded.
+fn expect_model_forces(game: Game) {
+  peaks = least_work.peaks(game.design.frame, game.strengths, game.train())
+  if would_fall(game.strengths, peaks) { expect not game.overloaded().is_empty() }
+  for i, peak in peaks { expect_rounded(game.forces[i], peak) }
 }
 
 test "with any one beam cut out of any form, the signal goes by the model's forces" {
@@ -79,13 +87,46 @@ test "a thousand bridges with gaps all have the model's forces" {
   for seed in 1..=1000 { expect_model_forces(with_gaps(seed, seed)) }
 }
 
-// If the model let every frame with a gap fall, the tests above would compare little.
+// The most that the model asks of each beam, under the next four trains.
+fn model_loads(game: Game, strengths: [Int]) -> List<F64> {
+  var worst = List.filled(strengths.size, 0.0)
+  for ahead in 0..4 {
+    train = trains.numbered(game.design.seed, game.carried + ahead)
+    for i, peak in least_work.peaks(game.design.frame, strengths, train) {
+      worst[i] = max(worst[i], peak)
+    }
+  }
+
+  worst
+}
+
+test "every figure in a beam's panel is the model's, whether or not the frame stands" (
+  seed: Seed,
+  luck: u16,
+  place: u8,
+) {
+  game = with_gaps(seed, luck)
+  (loads, now) = (survey.loads(game), model_loads(game, game.strengths))
+  for i, load in loads { expect_rounded(load.force, now[i]) }
+
+  gaps = game.positions().filter(at => game.strengths[at] == 0)
+  for at in [gaps[place % gaps.size], place % game.beams.size] {
+    var renewed = copy game.strengths
+    renewed[at] = game.design.strengths[at]
+    (found, if_new) = (survey.handover(game, at), model_loads(game, renewed))
+    expect_rounded(loads[at].force + found.shed, if_new[at])
+    for taker in found.takers {
+      expect_rounded(loads[taker.at].force - taker.extra_force, if_new[taker.at])
+    }
+  }
+}
+
 test "the model's bowstring falls only without one of the four beams at its ends" {
   game = Game(1)
   needed = game.positions().filter(at => {
     var strengths = copy game.strengths
     strengths[at] = 0
-    least_work.peaks(game.design.frame, strengths, game.train()) is none
+    would_fall(strengths, least_work.peaks(game.design.frame, strengths, game.train()))
   })
 
   expect needed.map(at => game.name_of(at)) == ["Deck 1", "Top 1", "Deck 9", "Top 9"]

@@ -80,6 +80,10 @@ pub fn Handover.extra_force_on(self, at: Int) -> Int? {
 const least_gain = 2
 
 pub fn handover(game: Game, at: Int) -> Handover {
+  // No beam hands over a negative load, or takes up its own.
+  claim result.shed >= 0
+  claim every taker in result.takers { result.shed > 0 and taker.extra_force > 0 and taker.at != at }
+
   var renewed = game.strengths
   renewed[at] = game.design.strengths[at]
   (now, if_new) = (worst_forces(game, game.strengths), worst_forces(game, renewed))

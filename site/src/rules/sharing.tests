@@ -78,7 +78,17 @@ test "with several beams rusted through, the signal goes by the model's forces" 
 }
 
 test "missing beams take no load off a frame that can barely stand" {
-  expect_model_forces(with_gaps(3, 20))
+  (seed, luck) = each(
+    (3, 20),
+    (4412, 24_412),
+    (9072, 49_072),
+    (9087, 9087),
+    (3719, 3719),
+    (9164, 59_164),
+    (9456, 29_456),
+  )
+
+  expect_model_forces(with_gaps(Seed(seed), luck))
 }
 
 // Few frames are close to falling, so it takes many to be sure of meeting some.

@@ -8,22 +8,28 @@ import ./least_work
 import ./loading
 import ./statics { Solver }
 import ./survey
-import ./trains
+import ./trains { Train }
 
 // In kilonewtons, where forces run to thousands.
 const tolerance = 0.01
+
+// Compares the forces before they're rounded, and returns the model's.
+fn expect_model_step(design: Design, strengths: [Int], train: Train, step: Int) -> List<F64> {
+  loads = least_work.deck_loads(design.frame, train, step)
+  expected = least_work.forces(design.frame, strengths, loads)
+  solver = Solver(design.frame, strengths)
+  for i, force in loading.forces_at(design.frame, solver, train, F64(step)) {
+    expect (force - expected[i]).abs() <= tolerance
+  }
+
+  expected
+}
 
 test "a corroded bridge shares its load as the model does" (seed: Seed, rust: u16, step: u8) {
   (design, train) = (Design(seed), trains.numbered(seed, rust % 200))
   var rng = random.new(rust)
   strengths = design.strengths.map(strength => strength * (1 + rng.below(100)) / 100)
-
-  loads = least_work.deck_loads(design.frame, train, step % 26)
-  expected = least_work.forces(design.frame, strengths, loads)
-  solver = Solver(design.frame, strengths)
-  for i, force in loading.forces_at(design.frame, solver, train, F64(step % 26)) {
-    expect (force - expected[i]).abs() <= tolerance
-  }
+  _ = expect_model_step(design, strengths, train, step % 26)
 }
 
 fn expect_rounded(shown: Int, force: F64) { expect (F64(shown) - force).abs() <= 0.5 + tolerance }
@@ -89,6 +95,32 @@ test "missing beams take no load off a frame that can barely stand" {
   )
 
   expect_model_forces(with_gaps(Seed(seed), luck))
+}
+
+// Each beam is cut in turn, and put back if the frame would fall. So this ends with a frame that
+// can't spare any, having tried many on both sides of falling.
+test "a bridge that's stripped until it barely stands has the model's forces at every cut" (
+  seed: Seed,
+  luck: u16,
+) {
+  (design, train) = (Design(seed), trains.numbered(seed, luck % 200))
+  var rng = random.new(luck), cuts = List.filled_by(design.strengths.size, at => at)
+  var strengths = design.strengths.map(strength => if rng.below(6) == 0 { 1 } else { strength })
+  rng.shuffle(edit cuts)
+  for at in cuts {
+    strength = replace(edit strengths[at], 0)
+    forces = expect_model_step(design, strengths, train, rng.below(26))
+    if would_fall(strengths, forces) { strengths[at] = strength }
+  }
+}
+
+test "the forces are the model's however many beams are missing" (seed: Seed, gaps: u64, step: u8) {
+  design = Design(seed)
+  strengths = List.filled_by(design.strengths.size, i => {
+    if (gaps >> i) & 1 == 1 { 0 } else { design.strengths[i] }
+  })
+
+  _ = expect_model_step(design, strengths, trains.first_coal_train(seed), step % 26)
 }
 
 // Few frames are close to falling, so it takes many to be sure of meeting some.

@@ -33,12 +33,13 @@ These are proved of the code in site/src/rules, for every game, in calls that re
 - **The bridge closes when a train has been held for 12 hours,** no sooner and no later. After that the game never changes, and no crew can be sent or recalled.
 - **No order changes the clock, the signal, the score or any beam's steel or coats.** This, and closing for good, also bind any method that's added to Game later.
 - An order is taken just when the bridge is open, the beam has no crew, the order suits its surface, and there's a free crew of that trade and any spare that it needs. No crew is on two beams at once.
+- No beam is said to hand over a negative load, or to take up its own. How much it hands over, and to which beams, is only tested.
 - The score goes up by one for each crossing, and in no other way. A crossing takes an hour, and the next train is due two hours after it.
 - Saving a game keeps it and those of the last seven other bridges. A bridge that's only been looked at takes no game's place. The search for a new bridge never picks one that has a saved game. That it finds one, and that the page uses these answers and the browser stores them, is only tested.
 
 The rest is only tested:
 
-- **The forces, and how the load is shared.** Small frames are compared with answers worked out by hand. Generated bridges are compared, beam by beam, with a slow model that uses another method and none of the solver's code (least_work.tests). That's done on corroded bridges, with beams missing, and through whole games. Where the model's frame would fall, the game has to find an overload. Both take the bridge to be the same ideal truss. They can differ in a frame that's so near to falling that a beam has some 25 times its limit, and there both hold the train.
+- **The forces, and how the load is shared.** Small frames are compared with answers worked out by hand. Generated bridges are compared, beam by beam, with a slow model that uses another method and none of the solver's code (least_work.tests). That's done on corroded bridges, through whole games, and with any beams missing, whether the frame stands, barely stands or would fall. They have to agree to 0.01 kN before rounding. Both take the bridge to be the same ideal truss.
 - **The generated bridges, trains and weather,** the forecasts, and that painting by load beats painting by looks.
 - **Loading a game, the record, two tabs at once, a browser whose storage is full, and all that the page shows.**
 
@@ -51,7 +52,9 @@ Nothing is proved never to panic. It's checked at run time that an order names a
 - Rain washes off a wet coat, and washed-off primer leaves rust. Scraped steel rusts over in 8 hours, and primer in 24. A new beam needs all three coats.
 - A coat that's out of order can't be ordered. But painters take an order on a beam that has rusted through, though it can do no good.
 - Trains get heavier and gales more frequent, so every bridge closes in the end.
-- The bridge is a flat, pin-jointed truss. A beam has the same limit pulled or squeezed, with no buckling, and forces are rounded to the nearest kilonewton. The sag in the picture is exaggerated.
+- The bridge is a flat, pin-jointed truss. A beam has the same limit pulled or squeezed, with no buckling. The sag in the picture is exaggerated.
+- Forces are rounded to the nearest kilonewton, and an exact half goes down. A load that's handed over or taken up is the difference between two such figures: what a beam must bear now, and what it would if the picked beam were new.
+- A missing beam must bear nothing if the frame can stand without it, and otherwise the force that would keep the frame from falling. **If several missing beams could share that, they share it as if they were all of one size.**
 
 ## Limits of saved games
 

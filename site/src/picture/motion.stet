@@ -22,7 +22,7 @@ pub live train = session.current.train()
 pub live engine_x = engine_position(session.current, @train.vehicles.size, session.progress)
 
 live step = ((@engine_x else 0.0) - layout.west_end) / vehicle_length
-live movements = @solver.respond(loading.train_loads(@frame, @train, @step)).movements
+live movements = @solver.movements(loading.train_loads(@frame, @train, @step))
 
 pub live forces = loading.forces_at(@frame, @solver, @train, @step)
 pub live joints = List.filled_by(@frame.joints.size, i => bent(@frame.joints[i].at, @movements[i]))

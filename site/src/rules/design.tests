@@ -41,7 +41,7 @@ fn imbalances(frame: Frame, loads: [F64], forces: [F64]) -> List<Point> {
 test "the forces balance at every joint of a corroded bridge" (seed: Seed, tenths: u8) {
   design = Design(seed)
   loads = loading.train_loads(design.frame, trains.numbered(seed, 3), F64(tenths) / 10.0)
-  forces = Solver(design.frame, corroded(design)).respond(loads).forces
+  forces = Solver(design.frame, corroded(design)).forces(loads)
   for i, left_over in imbalances(design.frame, loads, forces) {
     support = design.frame.joints[i].support
     expect support == :pin or left_over.x.abs() < 0.001

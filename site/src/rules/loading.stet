@@ -11,6 +11,10 @@ const kilonewtons_per_tonne = 9.81
 // The bridge's own weight, in kilonewtons at each joint of the deck.
 const dead_load = 120.0
 
+// Beside a gap, a beam's force can be just a joint's load, such as 1,591.5 kN. Loads are shaved by
+// this factor so that such a half always rounds down, and not now up and now down.
+const tie_break = 1.0 - 1.0e-12
+
 // The step at which the last vehicle reaches the eastern joint.
 pub fn last_step(frame: Frame, train: Train) -> Int {
   2 * (frame.deck_joints - 1) + train.vehicles.size - 1
@@ -32,7 +36,7 @@ pub fn train_loads(frame: Frame, train: Train, step: F64) -> List<F64> {
 
 // Each member's force under the train and the bridge's own weight.
 pub fn forces_at(frame: Frame, solver: Solver, train: Train, step: F64) -> List<F64> {
-  solver.respond(train_loads(frame, train, step).map(load => load + dead_load)).forces
+  solver.forces(train_loads(frame, train, step).map(load => (load + dead_load) * tie_break))
 }
 
 spec fn covers(peaks: [Int], forces: [F64]) -> Bool {

@@ -36,3 +36,11 @@ test "a heavy vehicle counts even at the very end of a long train" {
   train = Train { service: :coal, vehicles: [1, 1, 1, 1, 1, 1, 40, 100] }
   expect peak_forces(king_post, [2000; 5], train)[4] == 1297
 }
+
+// The post has 150 * 9.81 + 120, or 1,591.5.
+test "an exact half rounds down, however much steel there is" {
+  train = Train { service: :local, vehicles: [150] }
+  for post in 0..2000 {
+    expect peak_forces(king_post, [2000, 1900, 1800, 1700, post], train)[4] == 1591
+  }
+}

@@ -97,6 +97,18 @@ test "missing beams take no load off a frame that can barely stand" {
   expect_model_forces(with_gaps(Seed(seed), luck))
 }
 
+// This was the hardest of a million and a half frames. Its forces reach 17 million kilonewtons.
+test "a frame that barely stands on slivers of steel has the model's forces" {
+  design = Design(954)
+  var strengths = copy design.strengths
+  for at in [12, 13, 16, 17, 22, 24] { strengths[at] = 0 }
+  for (at, sliver) in [(1, 1), (14, 3), (21, 3), (32, 2), (35, 2), (36, 2), (40, 2)] {
+    strengths[at] = sliver
+  }
+
+  _ = expect_model_step(design, strengths, trains.numbered(954, 63), 15)
+}
+
 // Each beam is cut in turn, and put back if the frame would fall. So this ends with a frame that
 // can't spare any, having tried many on both sides of falling.
 test "a bridge that's stripped until it barely stands has the model's forces at every cut" (

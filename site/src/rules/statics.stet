@@ -1,80 +1,153 @@
-// Works out how a frame shares a load among its members, by the direct stiffness method. A frame
-// with more members than it needs sends more of the load through the stiffer ones, and that's how a
-// thinned beam hands its share to those around it.
-import ./frame { Frame, Member, Point }
-import ./linear
+// Works out how a frame shares a load among its members. A frame with more members than it needs
+// sends more of the load through the stiffer ones, and that's how a thinned beam hands its share to
+// those around it.
+//
+// It finds the frame's modes, which are ways for it to change shape that don't affect each other.
+// So each gives under a load as if it were the only one, and their forces add up.
+//
+// A mode is a bend if it stretches some steel, and otherwise a fall. The missing members get the
+// forces that would stop the falls, and no others. They share them as if all were of one size.
+import ./frame { Frame, Point }
 
 // Steel stretches by one part in this many at its working limit.
 const stiffness_per_strength = 1400.0
 
-// A missing member keeps a trace of stiffness, so that the equations always have an answer. If the
-// frame can stand without it, its force comes out as nothing. If it can't, its force stays large.
-// With much more, it props up a frame that's near to falling. At 1.0e-11, rounding can swallow it.
-const least_strength = 1.0e-8
+// A stretch is only rounding if it's less than this share of the movement that caused it.
+const least_stretch = 1.0e-11
 
-// Supports are springs that are too stiff to move.
-const support_stiffness = 1.0e18
+// Each joint has two `moves`: east at twice its position, and up at the next. Each member has a
+// stretch. All are in meters.
+type Shape { moves: List<F64>, stretches: List<F64> }
 
-// Each joint has two freedoms: east at twice its position, and up at the next. A member stretches
-// by the sum of each `share` times the movement in that freedom.
-type Spring { stiffness: F64, shares: List<(Int, F64)> }
+// `forces` has the pulls with which the members resist the shape, and `work` is what they do
+// through its stretches.
+type Mode { shape: Shape, forces: List<F64>, work: F64 }
 
-pub type Solver { springs: List<Spring>, equations: linear.Factored, joint_count: Size }
-
-// `forces` has each member's pull in kilonewtons, which is negative for a squeeze. `movements` has
-// how far each joint moves.
-pub data Response { forces: List<F64>, movements: List<Point> }
+// For each joint of the deck, `influences` has the members' forces under one kilonewton there.
+pub type Solver { bends: List<Mode>, influences: List<List<F64>>, joints: Size, members: Size }
 
 // `strengths` has what each member can bear in kilonewtons, which is in proportion to its steel.
 pub fn Solver.new(frame: Frame, strengths: [Int]) -> Solver {
-  springs =
-    List.filled_by(frame.members.size, i => spring_for(frame, frame.members[i], strengths[i]))
-  equations = linear.factor(stiffness_matrix(frame, springs))
-  Solver { springs, equations, joint_count: frame.joints.size }
-}
+  steel = stiffnesses(frame, strengths)
+  gaps = stiffnesses(frame, strengths.map(strength => if strength == 0 { 1 } else { 0 }))
 
-// `loads` has the kilonewtons that press down on each of the first joints.
-pub fn Solver.respond(self, loads: [F64]) -> Response {
-  var pushes = List.filled(2 * @joint_count, 0.0)
-  for joint, load in loads { pushes[2 * joint + 1] = -load }
-
-  moved = @equations.solve(pushes)
-  Response {
-    forces: @springs.map(spring => spring.force(moved)),
-    movements: List.filled_by(@joint_count, i => Point { x: moved[2 * i], y: moved[2 * i + 1] }),
-  }
-}
-
-fn Spring.force(self, moved: [F64]) -> F64 {
-  @stiffness * @shares.sum(((freedom, share)) => share * moved[freedom])
-}
-
-fn spring_for(frame: Frame, member: Member, strength: Int) -> Spring {
-  (from, to) = (frame.joints[member.from].at, frame.joints[member.to].at)
-  length = from.distance(to)
-  (east, up) = ((to.x - from.x) / length, (to.y - from.y) / length)
-  (start, end) = (2 * member.from, 2 * member.to)
-  Spring {
-    stiffness: max(F64(strength), least_strength) * stiffness_per_strength / length,
-    shares: [(start, -east), (start + 1, -up), (end, east), (end + 1, up)],
-  }
-}
-
-fn stiffness_matrix(frame: Frame, springs: [Spring]) -> List<List<F64>> {
-  freedoms = 2 * frame.joints.size
-  var matrix = List.filled(freedoms, List.filled(freedoms, 0.0))
-  for spring in springs {
-    for (row, row_share) in spring.shares {
-      for (column, column_share) in spring.shares {
-        matrix[row][column] += spring.stiffness * row_share * column_share
-      }
+  var bends = List<Mode>(), falls = List<Mode>()
+  for nudge in take nudges(frame) {
+    var shape = nudge
+    shape.separate_from(bends)
+    if shape.stretches_any(steel) {
+      bends.push(Mode(shape, steel))
+    } else {
+      shape.separate_from(falls)
+      falls.push(Mode(shape, gaps))
     }
   }
 
-  for i, joint in frame.joints {
-    if joint.support == :pin { matrix[2 * i][2 * i] += support_stiffness }
-    if joint.support != :free { matrix[2 * i + 1][2 * i + 1] += support_stiffness }
+  // A joint that no steel holds in place then moves along with those around it.
+  for edit bend in bends { bend.shape.separate_from(falls) }
+
+  influences = List.filled_by(frame.deck_joints, joint => {
+    var forces = List.filled(steel.size, 0.0)
+    take_up_load(edit forces, falls, joint)
+    take_up_load(edit forces, bends, joint)
+    forces
+  })
+
+  Solver { bends, influences, joints: frame.joints.size, members: steel.size }
+}
+
+// With one kilonewton on a joint, each mode takes up what the forces so far leave unbalanced. The
+// last goes first, so that the earlier ones mend what rounding has left of them in it.
+fn take_up_load(edit forces: [F64], modes: [Mode], joint: Int) {
+  for mode in reverse modes {
+    unbalanced = mode.shape.drop_at(joint) - dot(forces, mode.shape.stretches)
+    add(edit forces, unbalanced / mode.work, mode.forces)
+  }
+}
+
+// Each member's pull in kilonewtons, which is negative for a squeeze. `loads` has the kilonewtons
+// that press down on each joint of the deck.
+pub fn Solver.forces(self, loads: [F64]) -> List<F64> {
+  var forces = List.filled(@members, 0.0)
+  for joint, load in loads { add(edit forces, load, @influences[joint]) }
+  forces
+}
+
+// How far each joint moves as the steel gives. A fall has no end, so it's left out.
+pub fn Solver.movements(self, loads: [F64]) -> List<Point> {
+  var moves = List.filled(2 * @joints, 0.0)
+  for bend in @bends {
+    var push = 0.0
+    for joint, load in loads { push += load * bend.shape.drop_at(joint) }
+    add(edit moves, push / bend.work, bend.shape.moves)
   }
 
-  matrix
+  List.filled_by(@joints, i => Point { x: moves[2 * i], y: moves[2 * i + 1] })
+}
+
+fn stiffnesses(frame: Frame, strengths: [Int]) -> List<F64> {
+  List.filled_by(frame.members.size, i => {
+    F64(strengths[i]) * stiffness_per_strength / frame.length(frame.members[i])
+  })
+}
+
+// Each way to move one joint by a meter, east or up, that its support allows.
+fn nudges(frame: Frame) -> List<Shape> {
+  var shapes = List<Shape>()
+  for i, joint in frame.joints {
+    if joint.support != :pin { shapes.push(nudged(frame, i, Point { x: 1.0 })) }
+    if joint.support == :free { shapes.push(nudged(frame, i, Point { y: 1.0 })) }
+  }
+
+  shapes
+}
+
+fn nudged(frame: Frame, joint: Int, move: Point) -> Shape {
+  var moves = List.filled(2 * frame.joints.size, 0.0)
+  (moves[2 * joint], moves[2 * joint + 1]) = (move.x, move.y)
+  stretches = frame.members.map(member => {
+    if member.from != joint and member.to != joint { return 0.0 }
+    near = frame.joints[joint].at
+    far = frame.joints[if member.from == joint { member.to } else { member.from }].at
+    (move.x * (near.x - far.x) + move.y * (near.y - far.y)) / near.distance(far)
+  })
+
+  Shape { moves, stretches }
+}
+
+// Takes out as much of each mode as leaves its forces doing no work through this shape.
+fn Shape.separate_from(edit self, modes: [Mode]) {
+  for mode in modes {
+    overlap = dot(mode.forces, @stretches) / mode.work
+    add(edit @moves, -overlap, mode.shape.moves)
+    add(edit @stretches, -overlap, mode.shape.stretches)
+  }
+}
+
+fn Shape.stretches_any(self, stiffness: [F64]) -> Bool {
+  rounding = least_stretch * dot(@moves, @moves).sqrt()
+  for i, stretch in @stretches {
+    if stiffness[i] > 0.0 and stretch.abs() > rounding { return true }
+  }
+
+  false
+}
+
+fn Shape.drop_at(self, joint: Int) -> F64 { -@moves[2 * joint + 1] }
+
+fn Mode.new(take shape: Shape, stiffness: [F64]) -> Mode {
+  forces = List.filled_by(stiffness.size, i => stiffness[i] * shape.stretches[i])
+  work = dot(forces, shape.stretches)
+  Mode { shape, forces, work }
+}
+
+fn dot(one: [F64], other: [F64]) -> F64 {
+  var total = 0.0
+  for i, value in one { total += value * other[i] }
+  total
+}
+
+fn add(edit totals: [F64], times: F64, values: [F64]) {
+  if times == 0.0 { return }
+  for i, value in values { totals[i] += times * value }
 }

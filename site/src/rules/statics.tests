@@ -1,4 +1,4 @@
-import ./frame { Joint }
+import ./frame { Joint, Member }
 
 // A weight hangs from three bars: one straight up, 4 m long, and two of 5 m that lean either way.
 const hanger = Frame {
@@ -17,7 +17,7 @@ const hanger = Frame {
 }
 
 fn forces(strengths: [Int], load: F64) -> List<F64> {
-  Solver(hanger, strengths).respond([load]).forces.map(force => force.round_to(2))
+  Solver(hanger, strengths).forces([load]).map(force => force.round_to(2))
 }
 
 // The textbook's answer for the middle bar is P / (1 + 2 cos³ a), and here cos a is 0.8.
@@ -33,8 +33,14 @@ test "a missing bar carries nothing if the frame can stand without it" {
   expect forces([1000, 0, 1000], 800.0) == [500.0, 0.0, 500.0]
 }
 
+// With W in each leaning bar, the middle has M = P - 1.6 W. The missing bars' energy goes as
+// 5 W² + 4 M², which is least when W is 1.28 M.
 test "a missing bar still shows its force if the frame can't stand without it" {
-  expect forces([0, 0, 1000], 800.0)[1] > 100.0
+  expect forces([0, 0, 1000], 762.0) == [320.0, 250.0, 320.0]
+}
+
+test "missing bars share a weight as equal ones would" {
+  expect forces([0, 0, 0], 2024.0) == [640.0, 1000.0, 640.0]
 }
 
 test "a squeeze is negative" {
@@ -42,6 +48,12 @@ test "a squeeze is negative" {
 }
 
 test "a bar at its limit stretches by one part in 1,400" {
-  moved = Solver(hanger, [1000, 1000, 1000]).respond([2024.0]).movements[0]
+  moved = Solver(hanger, [1000, 1000, 1000]).movements([2024.0])[0]
+  expect moved.x.is_near(0.0, 1.0e-9) and moved.y.is_near(-4.0 / 1400.0, 1.0e-9)
+}
+
+test "a weight that's free to swing hangs straight, and asks nothing of the missing bars" {
+  expect forces([0, 1000, 0], 1000.0) == [0.0, 1000.0, 0.0]
+  moved = Solver(hanger, [0, 1000, 0]).movements([1000.0])[0]
   expect moved.x.is_near(0.0, 1.0e-9) and moved.y.is_near(-4.0 / 1400.0, 1.0e-9)
 }

@@ -82,12 +82,16 @@ const least_gain = 2
 pub fn handover(game: Game, at: Int) -> Handover {
   // No beam hands over a negative load, or takes up its own.
   claim result.shed >= 0
-  claim every taker in result.takers { result.shed > 0 and taker.extra_force > 0 and taker.at != at }
+  claim every taker in result.takers {
+    result.shed > 0 and taker.extra_force > 0 and taker.at != at
+  }
 
   var renewed = game.strengths
   renewed[at] = game.design.strengths[at]
   (now, if_new) = (worst_forces(game, game.strengths), worst_forces(game, renewed))
-  if now[at] == if_new[at] { return Handover { shed: 0, takers: [] } }
+
+  // Only rounding could make a thinner beam seem to carry more.
+  if now[at] >= if_new[at] { return Handover { shed: 0, takers: [] } }
 
   var takers = List.filled_by(now.size, i => Taker { at: i, extra_force: now[i] - if_new[i] })
   takers.retain(taker => taker.extra_force >= least_gain)

@@ -18,6 +18,12 @@ Press **Start**, pick a beam, and send a crew. You can give orders while the clo
 - **Peak load** colors each beam by how near it is to its limit, and **Live forces** shows the pulls and squeezes that follow a train across.
 - The cards under the forecast say whether each coming train can cross. If one is held for 12 hours, the bridge closes.
 
+While a train is held, the line under Replace gives the first of these that applies, supposing that no more orders are given:
+
+1. The train gets across before the bridge closes: "In by 21:00. The train can cross at 21:00". That may be before or after the beam is in. If another train would be held by the time that it's in, the line adds "A later train will have to wait". Either way it's green, and Replace is highlighted in place of Whole job.
+2. The bridge closes by the time that the beam would be in: "The bridge would still close at 04:00".
+3. Otherwise it warns "In by 21:00, but the train would still overload Deck 8", naming the beam that the train's card would at that hour.
+
 **How to play**, in the page, has the rest and the keys. There are 9,999 bridges, and an address such as `?bridge=7` gives a friend the same steel, weather and trains. The browser keeps your record, and your games on the last eight bridges that you've played. If a bridge is open in two tabs, each keeps up with what you play in the other.
 
 ## The rules, and what's proved

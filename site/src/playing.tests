@@ -1,6 +1,7 @@
 // Helpers for the page's tests.
 import json
 import test_tabs { BrowserTab, becomes_true, css, open_tab }
+import ./rules/design { Seed }
 import ./rules/journal { Journal }
 
 pub fn open_bridge(seed: Int = 1892) -> BrowserTab {
@@ -9,16 +10,16 @@ pub fn open_bridge(seed: Int = 1892) -> BrowserTab {
   tab
 }
 
-pub fn open_saved(games: Str) -> BrowserTab {
-  tab = open_bridge()
+pub fn open_saved(games: Str, seed: Int = 1892) -> BrowserTab {
+  tab = open_bridge(seed: seed)
   tab.store(:local, "games", games)
   tab.reload()
   tab
 }
 
-// The first bridge, after this many hours with no orders.
-pub fn open_neglected(hours: Int) -> BrowserTab {
-  open_saved(json.encode([Journal { seed: 1892, hour: hours }]))
+// A bridge after this many hours with no orders.
+pub fn open_neglected(hours: Int, seed: Seed = 1892) -> BrowserTab {
+  open_saved(json.encode([Journal { seed, hour: hours }]), seed: seed)
 }
 
 pub fn read_text(tab: BrowserTab, selector: Str) -> Text { tab.texts(css(selector)).join(" | ") }
@@ -30,6 +31,8 @@ pub fn play_until(tab: BrowserTab, time: Str) {
   expect becomes_true(60s, () => read_text(tab, "#clock") == time)
   tab.click("Pause")
 }
+
+pub fn pick(tab: BrowserTab, beam: Str) { tab.press_in(css(".member[aria-label='{beam}']"), "enter") }
 
 pub fn give_order(tab: BrowserTab, beam: Str, order: Str) {
   tab.click(css(".member[aria-label='{beam}']"))

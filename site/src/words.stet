@@ -1,7 +1,7 @@
 // How the page puts the game's facts into words.
 import ./rules/beam { Beam }
 import ./rules/crews { Order }
-import ./rules/game { Refusal, trains_per_spare }
+import ./rules/game { Game, Refusal, trains_per_spare }
 import ./rules/outlook { Outcome }
 import ./rules/surface { Surface, paint_life }
 import ./rules/survey
@@ -55,7 +55,7 @@ pub fn refusal(reason: Refusal, order: Order, surface: Surface) -> Text {
   }
 }
 
-pub fn outcome(expected: Outcome) -> Text {
+pub fn outcome(expected: Outcome, game: Game) -> Text {
   match expected {
     :scraped(hour) => "Scraped by {clock(hour)}"
     :dry(hour) => "Dry by {clock(hour)}"
@@ -64,6 +64,12 @@ pub fn outcome(expected: Outcome) -> Text {
     :rusted_over(hour) => "It will rust over at {clock(hour)}, while rain stops work"
     :replaced(hour, false) => "In by {clock(hour)}. Trains can still cross"
     :replaced(hour, true) => "In by {clock(hour)}. A train will have to wait"
+    :frees_train(hour, crossing_hour, holds_later_train) => {
+      later = if holds_later_train { ". A later train will have to wait" } else { "" }
+      "In by {clock(hour)}. The train can cross at {clock(crossing_hour)}{later}"
+    }
+    :still_held(hour, worst) =>
+      "In by {clock(hour)}, but the train would still overload {game.name_of(worst)}"
     :too_late(hour) => "The bridge would still close at {clock(hour)}"
   }
 }

@@ -1,5 +1,5 @@
 import test_tabs { BrowserTab, css }
-import ../playing { give_order, open_bridge, play_until, read_text }
+import ../playing { give_order, open_bridge, pick, play_until, read_text }
 
 with test_tabs
 
@@ -105,14 +105,14 @@ test "a needed beam that's cut out must bear the same in every hour, and hands o
 
 test "the beam beside a gap keeps its figures while the train waits" {
   tab = open_bridge(seed: 1)
-  tab.click(css(".member[aria-label='Deck 1']"))
+  pick(tab, "Deck 1")
   expect read_text(tab, "#replacement p") == "In by 11:00. A train will have to wait"
   tab.click("Replace")
   play_until(tab, "07:00")
   expect tab.count(css(".hold-notice")) == 1
 
   play_until(tab, "09:00")
-  tab.click(css(".member[aria-label='Top 1']"))
+  pick(tab, "Top 1")
   expect read_text(tab, "#load small") == "Must bear 5,432 kN"
   expect read_text(tab, "#handover") == no_handover
 

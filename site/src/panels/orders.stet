@@ -2,7 +2,7 @@
 // begin.
 import icons { Icon }
 import ../rules/crews { Order }
-import ../rules/outlook
+import ../rules/outlook { Outcome }
 import ../session
 import ../words
 
@@ -10,13 +10,18 @@ const single_coats: List<Order> = [:scrape, :prime, :paint]
 
 pub view Orders(at: Int) {
   live coats = session.current.beams[at].surface.coats()
+  live next_coat = single_coats.get(@coats) else :paint
+  live whole_job = outlook.of_order(session.current, at, :all_coats)
+  live one_coat = outlook.of_order(session.current, at, @next_coat)
+  live replacement = outlook.of_order(session.current, at, :replace)
+  live frees_train = @replacement is some(:frees_train(_, _, _))
 
   <div class="orders">
     <div id="whole-job">
-      <OrderButton at={at} order={:all_coats} class="primary">
+      <OrderButton at={at} order={:all_coats} class.primary={not @frees_train}>
         <Icon name={icons.paint_roller}/>
       </OrderButton>
-      <Prospect at={at} order={:all_coats}/>
+      <Prospect at={at} order={:all_coats} outcome={@whole_job}/>
     </div>
     <div id="one-coat">
       <div class="coats">
@@ -26,11 +31,13 @@ pub view Orders(at: Int) {
           </OrderButton>
         }
       </div>
-      <Prospect at={at} order={single_coats.get(@coats) else :paint}/>
+      <Prospect at={at} order={@next_coat} outcome={@one_coat}/>
     </div>
     <div id="replacement">
-      <OrderButton at={at} order={:replace}><Icon name={icons.hammer}/></OrderButton>
-      <Prospect at={at} order={:replace}/>
+      <OrderButton at={at} order={:replace} class.primary={@frees_train}>
+        <Icon name={icons.hammer}/>
+      </OrderButton>
+      <Prospect at={at} order={:replace} outcome={@replacement}/>
     </div>
   </div>
 }
@@ -46,14 +53,14 @@ view OrderButton(at: Int, order: Order, children: view(), ...button) {
   </button>
 }
 
-view Prospect(at: Int, order: Order) {
+view Prospect(at: Int, order: Order, outcome: Outcome?) {
   live game = session.current
 
   if @game.refusal(at, order) is some(reason) {
     <p class="muted">{words.refusal(reason, order, @game.beams[at].surface)}</p>
-  } else if outlook.of_order(@game, at, order) is some(expected) {
+  } else if outcome is some(expected) {
     <p class={if expected.is_setback() { "warning" } else { "success" }}>
-      {words.outcome(expected)}
+      {words.outcome(expected, @game)}
     </p>
   }
 }

@@ -56,17 +56,24 @@ fn beam_at_hour(game: Game, at: Int, hour: Int) -> Beam {
   beam
 }
 
-// How a job turns out, and at what hour.
+// How a job turns out, and at what hour. While a train is held, a replacement that's in before the
+// closing gives `frees_train` or `still_held`.
 pub type Outcome =
   | scraped(hour: Int)
   | dry(hour: Int)
   | washed_off(hour: Int, coat: Coat)
   | rusted_over(hour: Int)
   | replaced(hour: Int, holds_train: Bool)
+  | frees_train(hour: Int, crossing_hour: Int, holds_later_train: Bool)
+  | still_held(hour: Int, worst: Int)
   | too_late(closing_hour: Int)
 
 pub fn Outcome.is_setback(self) -> Bool {
-  self is :washed_off(_, _) | :rusted_over(_) | :replaced(_, true) | :too_late(_)
+  self is :washed_off(_, _)
+    | :rusted_over(_)
+    | :replaced(_, true)
+    | :still_held(_, _)
+    | :too_late(_)
 }
 
 // It's none if the order would be refused.
@@ -76,15 +83,20 @@ pub fn of_order(game: Game, at: Int, order: Order) -> Outcome? {
   if order == :replace { of_replacing(trial) } else { of_painting(trial, at) }
 }
 
-fn of_replacing(take game: Game) -> Outcome {
-  var holds_train = false
+fn of_replacing(start: Game) -> Outcome {
+  var game = copy start, has_new_hold = false
   for _ in 0..replacement_hours {
     game.advance()
     if game.line == :closed { return :too_late(game.hour) }
-    if game.line is :held(_) { holds_train = true }
+    if game.line == :held(game.hour) { has_new_hold = true }
   }
 
-  :replaced(game.hour, holds_train)
+  if start.line is not :held(_) { return :replaced(game.hour, has_new_hold) }
+
+  match release_hour(start) {
+    some(crossing_hour) => :frees_train(game.hour, crossing_hour, has_new_hold)
+    none => :still_held(game.hour, departure(game, game.carried, game.hour).worst)
+  }
 }
 
 fn of_painting(take game: Game, at: Int) -> Outcome {

@@ -69,27 +69,44 @@ fn busy(seed: Seed, luck: u16) -> Game {
   game
 }
 
+fn next_crossing(take game: Game) -> Int? {
+  while game.line != :crossing {
+    if game.line == :closed { return none }
+    game.advance()
+  }
+
+  game.hour
+}
+
 // Whether the beam is as foretold at the stated hour, and wasn't an hour before.
 fn comes_true(take game: Game, at: Int, outcome: Outcome) -> Bool {
   end = match outcome {
     :washed_off(hour, _) => hour + 1
     :scraped(hour) | :dry(hour) | :rusted_over(hour) | :replaced(hour, _) | :too_late(hour) => hour
+    :frees_train(hour, _, _) | :still_held(hour, _) => hour
   }
 
-  var before = game.beams[at], has_held = false
+  (train, is_in_hold, crossing) = (game.carried, game.line is :held(_), next_crossing(copy game))
+  var before = game.beams[at], held = Set<Int>()
   while game.hour < end and game.line != :closed {
     before = game.beams[at]
     game.advance()
-    if game.line is :held(_) { has_held = true }
+    if game.line is :held(_) { held.add(game.carried) }
   }
 
   (was, now) = (before.surface, game.beams[at].surface)
   if game.hour != end or (game.line == :closed) != (outcome is :too_late(_)) { return false }
 
+  is_just_in = before.is_cut_out() and game.beams[at].steel == 10_000
   match outcome {
     :too_late(_) => before.job is not none or was.is_wet()
-    :replaced(_, holds_train) =>
-      before.is_cut_out() and game.beams[at].steel == 10_000 and has_held == holds_train
+    :replaced(_, holds_train) => is_just_in and not is_in_hold and held.is_empty() != holds_train
+    :frees_train(_, hour, holds_later_train) => is_just_in
+      and is_in_hold
+      and crossing == hour
+      and held.any(number => number > train) == holds_later_train
+    :still_held(_, worst) =>
+      is_just_in and is_in_hold and crossing is none and departures(game)[0].worst == worst
     :scraped(_) => was.coats() == 0 and now is :bare(_)
     :dry(_) => was.is_wet() and not now.is_wet() and now.coats() == was.coats()
     :washed_off(_, coat) => was.is_wet() and now.coats() < was.coats() == coat.place
@@ -103,6 +120,23 @@ test "every order turns out as its outlook said" (seed: Seed, luck: u16, place: 
     outcome = of_order(start, at, order) else continue
     var game = copy start
     game.send(at, order)
+    expect comes_true(game, at, outcome)
+  }
+}
+
+test "while a train is held, every replacement turns out as its outlook said" (
+  seed: Seed,
+  luck: u16,
+  waited: u8,
+) {
+  set_time_limit(120s)
+  var start = busy(seed, luck)
+  while start.line is not :held(_) | :closed { start.advance() }
+  pass(edit start, waited % 12)
+  for at in start.overloaded() + start.positions().filter(other => other % 8 == luck % 8) {
+    outcome = of_order(start, at, :replace) else continue
+    var game = copy start
+    game.send(at, :replace)
     expect comes_true(game, at, outcome)
   }
 }

@@ -1,0 +1,64 @@
+import test_tabs { BrowserTab, css }
+import ../playing { open_bridge, open_neglected, pick, play_until, read_text }
+
+with test_tabs
+
+// The line under a beam's Replace, whether it's a warning, and the highlighted button.
+fn advice(tab: BrowserTab, beam: Str) -> (Text, Bool, Text) {
+  pick(tab, beam)
+  is_warning = tab.count(css("#replacement .warning")) == 1
+  (read_text(tab, "#replacement p"), is_warning, read_text(tab, ".orders .primary"))
+}
+
+// Hour 82 is day 4, 16:00.
+test "Replace says whether it frees a held train, and is highlighted if so" {
+  tab = open_neglected(82)
+  expect advice(tab, "Brace 6a") == ("In by 21:00. The train can cross at 21:00", false, "Replace")
+  expect advice(tab, "Top 4") == ("In by 21:00. The train can cross at 17:00", false, "Replace")
+  expect advice(tab, "Top 9")
+    == ("In by 21:00, but the train would still overload Brace 6a", true, "Whole job")
+}
+
+test "with no train held, Whole job is highlighted" {
+  tab = open_bridge()
+  expect advice(tab, "Deck 1") == ("In by 11:00. Trains can still cross", false, "Whole job")
+}
+
+test "a hold that takes two replacements names the second beam" {
+  tab = open_neglected(82, seed: 33)
+  expect advice(tab, "Top 6").0 == "In by 21:00, but the train would still overload Deck 8"
+  tab.click("Replace")
+  expect advice(tab, "Deck 8") == ("The riveters are busy", false, "Whole job")
+
+  play_until(tab, "21:00")
+  expect read_text(tab, ".departures li:first-child button") == "Deck 8"
+  expect advice(tab, "Deck 8").0 == "In by 02:00. The train can cross at 02:00"
+  tab.click("Replace")
+  play_until(tab, "01:00")
+  expect tab.count(css(".hold-notice")) == 1
+  play_until(tab, "02:00")
+  expect tab.count(css(".signal.clear")) == 1
+}
+
+test "a beam that's in at the closing hour can still free the train" {
+  tab = open_neglected(65, seed: 1)
+  expect advice(tab, "Deck 7") == ("In by 04:00. The train can cross at 04:00", false, "Replace")
+  play_until(tab, "00:00")
+  expect advice(tab, "Deck 7") == ("The bridge would still close at 04:00", true, "Whole job")
+}
+
+test "a beam that's in at the closing hour is too late if others are overloaded" {
+  tab = open_neglected(89)
+  expect advice(tab, "Brace 6a") == ("The bridge would still close at 04:00", true, "Whole job")
+}
+
+test "Replace says if the gap that frees one train will hold the next" {
+  tab = open_neglected(60, seed: 8)
+  line = "In by 23:00. The train can cross at 19:00. A later train will have to wait"
+  expect advice(tab, "Brace 4a") == (line, false, "Replace")
+  tab.click("Replace")
+  play_until(tab, "19:00")
+  expect tab.count(css(".signal.clear")) == 1
+  play_until(tab, "22:00")
+  expect tab.count(css(".hold-notice")) == 1
+}

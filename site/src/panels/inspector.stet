@@ -70,16 +70,20 @@ view Report(at: Int) {
     </Gauge>
   </div>
   <Orders at={at}/>
-  if session.handover is some(handover) { <HandedLoad handover={handover}/> }
+  if session.handover is some(handover) {
+    <HandedLoad handover={handover} is_missing={@beam.steel == 0}/>
+  }
 }
 
-view HandedLoad(handover: survey.Handover) {
+view HandedLoad(handover: survey.Handover, is_missing: Bool) {
+  live state = if is_missing { "missing" } else { "thin" }
+
   <div id="handover">
     if handover.takers.is_empty() {
       <p class="muted">"It's handing no load to the beams around it."</p>
     } else {
       <p>
-        "Being thin, it carries {handover.shed.with_commas()} kN less than a new one would. "
+        "Being {@state}, it carries {handover.shed.with_commas()} kN less than a new one would. "
         "These take up the most:"
       </p>
       <ul>

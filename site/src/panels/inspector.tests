@@ -121,3 +121,16 @@ test "the beam beside a gap keeps its figures while the train waits" {
   play_until(tab, "11:00")
   expect tab.count(css(".signal.clear")) == 1
 }
+
+test "a beam hands over its load for being thin, and then for being missing" {
+  tab = open_bridge()
+  pick(tab, "Post 1")
+  expect read_text(tab, "#handover p").starts_with("Being thin, it carries ")
+
+  give_order(tab, "Deck 1", "Replace")
+  play_until(tab, "07:00")
+  expect tab.count(css(".signal.clear")) == 1
+  expect read_text(tab, "#handover p")
+    == "Being missing, it carries 978 kN less than a new one would. These take up the most:"
+  expect read_text(tab, "#handover li") == "Top 4 +1,525 kN | Deck 4 +1,207 kN | Deck 5 +1,136 kN"
+}

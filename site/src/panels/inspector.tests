@@ -24,7 +24,7 @@ test "coats can be ordered only in turn, and paint keeps the steel that's left" 
   tab.click("Post 1")
   expect open_orders(tab) == "Whole job | Scrape | Replace"
   tab.click("Scrape")
-  expect open_orders(tab) == "" and read_text(tab, "#one-coat p") == "A crew is already here"
+  expect open_orders(tab) == "" and read_text(tab, ".orders p") == "A crew is already here"
 
   play_until(tab, "08:00")
   expect open_orders(tab) == "Whole job | Prime | Replace"
@@ -133,4 +133,5 @@ test "a beam hands over its load for being thin, and then for being missing" {
   expect read_text(tab, "#handover p")
     == "Being missing, it carries 978 kN less than a new one would. These take up the most:"
   expect read_text(tab, "#handover li") == "Top 4 +1,525 kN | Deck 4 +1,207 kN | Deck 5 +1,136 kN"
+  expect read_text(tab, ".orders p") == "A crew is already here"
 }

@@ -57,6 +57,8 @@ view Prospect(at: Int, order: Order, outcome: Outcome?) {
   live game = session.current
 
   if @game.refusal(at, order) is some(reason) {
+    // A crew on the beam stops every order, so only the last line says so.
+    if reason == :occupied and order != :replace { return }
     <p class="muted">{words.refusal(reason, order, @game.beams[at].surface)}</p>
   } else if outcome is some(expected) {
     <p class={if expected.is_setback() { "warning" } else { "success" }}>

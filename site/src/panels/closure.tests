@@ -1,5 +1,5 @@
 import test_tabs { css, wait }
-import ../playing { open_bridge, play_until, play_until_stopped, read_text }
+import ../playing { open_bridge, open_neglected, play_until, play_until_stopped, read_text }
 
 with test_tabs
 
@@ -23,6 +23,17 @@ test "a neglected bridge closes, and its score is still the record in the next g
   expect read_text(tab, ".masthead dd") == "1 | 27 | 08:00"
   tab.reload()
   expect read_text(tab, "#record") == "27"
+}
+
+test "the briefing goes when the bridge closes, and comes back for the next game" {
+  tab = open_neglected(93)
+  expect tab.is_visible("Keep the trains running")
+  play_until_stopped(tab)
+  expect read_text(tab, "#clock") == "04:00" and read_text(tab, ".score") == "27 trains carried"
+  expect not tab.is_visible("Keep the trains running") and tab.count(css(".inspector")) == 0
+
+  tab.click("Try it again")
+  expect tab.is_visible("Keep the trains running")
 }
 
 test "two tabs that play at once keep the better score" {

@@ -11,6 +11,8 @@ import ./orders { Orders }
 const find_label = "Find the hardest-worked rust"
 
 pub view Inspector() {
+  if session.is_closed and session.selected is none { return }
+
   <section class="panel inspector" aria-label="Selected beam">
     if session.selected is some(at) { <Report at={at}/> } else { <Briefing/> }
   </section>

@@ -33,6 +33,26 @@ test "a replacement's outlook says whether trains can cross the gap" {
   expect of_order(sound(), find(sound(), "Top 1"), :replace) == :replaced(5, true)
 }
 
+// Brace 5b holds the first train from hour 1, until it rusts through at hour 11.
+fn held_by_slivers(hour: Int) -> Game {
+  start = sound_except("Brace 4b", Beam(600, :rusty))
+  var beams = copy start.beams
+  beams[find(start, "Brace 5b")] = Beam(300, :rusty)
+  var game = Game.of(start.design, beams)
+  pass(edit game, hour)
+  game
+}
+
+test "a held train may get across some hours after the beam is in" {
+  game = held_by_slivers(1)
+  expect of_order(game, find(game, "Post 1"), :replace) == :frees_train(6, 11, false)
+}
+
+test "a later train counts even if it's held only as the beam goes in" {
+  game = held_by_slivers(9)
+  expect of_order(game, find(game, "Brace 6b"), :replace) == :frees_train(14, 11, true)
+}
+
 test "a crew on the whole job is free when the paint is on" {
   var game = rusty_at_hour(1)
   game.send(0, :all_coats)

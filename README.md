@@ -40,6 +40,7 @@ These are proved of the code in site/src/rules, for every game, in calls that re
 - **No order changes the clock, the signal, the score or any beam's steel or coats.** This, and closing for good, also bind any method that's added to Game later.
 - An order is taken just when the bridge is open, the beam has no crew, the order suits its surface, and there's a free crew of that trade and any spare that it needs. No crew is on two beams at once.
 - No beam is said to hand over a negative load, or to take up its own. How much it hands over, and to which beams, is only tested.
+- If a replacement's outlook gives a held train an hour to cross, that train is on the bridge at that hour, so long as no more orders are given. That it's worked out for the right order, and the rest of the line under Replace, is only tested, by playing on and comparing.
 - The score goes up by one for each crossing, and in no other way. A crossing takes an hour, and the next train is due two hours after it.
 - Saving a game keeps it and those of the last seven other bridges. A bridge that's only been looked at takes no game's place. The search for a new bridge never picks one that has a saved game. That it finds one, and that the page uses these answers and the browser stores them, is only tested.
 

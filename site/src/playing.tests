@@ -32,7 +32,9 @@ pub fn play_until(tab: BrowserTab, time: Str) {
   tab.click("Pause")
 }
 
-pub fn pick(tab: BrowserTab, beam: Str) { tab.press_in(css(".member[aria-label='{beam}']"), "enter") }
+pub fn pick(tab: BrowserTab, beam: Str) {
+  tab.press_in(css(".member[aria-label='{beam}']"), "enter")
+}
 
 pub fn give_order(tab: BrowserTab, beam: Str, order: Str) {
   tab.click(css(".member[aria-label='{beam}']"))

@@ -84,6 +84,9 @@ pub fn of_order(game: Game, at: Int, order: Order) -> Outcome? {
 }
 
 fn of_replacing(start: Game) -> Outcome {
+  // A train that's promised a crossing is on the bridge at that hour.
+  claim if result is :frees_train(_, hour, _) { crosses_at(start, hour) }
+
   var game = copy start, has_new_hold = false
   for _ in 0..replacement_hours {
     game.advance()
@@ -132,7 +135,32 @@ pub fn free_at(take game: Game, at: Int) -> Int? {
 }
 
 // The hour at which a held train will get away. It's none if the bridge will close first.
-pub fn release_hour(take game: Game) -> Int? {
-  while game.line is :held(_) { game.advance() }
+pub fn release_hour(start: Game) -> Int? {
+  claim if start.line is :held(_) and result is some(hour) { crosses_at(start, hour) }
+
+  var game = copy start
+  while game.line is :held(_) {
+    invariant game.hour >= start.hour and identical(game, played(start, game.hour - start.hour))
+    invariant game.carried == start.carried and (game.line is not :due(_) or start.line is :due(_))
+
+    game.advance()
+  }
+
   if game.line == :closed { none } else { game.hour }
+}
+
+// The claims need this, since they can't call a method that edits.
+fn hour_later(take game: Game) -> Game {
+  game.advance()
+  game
+}
+
+spec fn played(game: Game, hours: Int) -> Game {
+  if hours <= 0 { game } else { hour_later(played(game, hours - 1)) }
+}
+
+// Whether the train that's next will be on the bridge at this hour.
+spec fn crosses_at(game: Game, hour: Int) -> Bool {
+  later = played(game, hour - game.hour)
+  later.hour == hour and later.line == :crossing and later.carried == game.carried
 }

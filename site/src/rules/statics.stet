@@ -48,6 +48,7 @@ pub fn Solver.new(frame: Frame, strengths: [Int]) -> Solver {
 
   influences = List.filled_by(frame.deck_joints, joint => {
     var forces = List.filled(steel.size, 0.0)
+    if frame.joints[joint].support != :free { return forces }
     take_up_load(edit forces, falls, joint)
     take_up_load(edit forces, bends, joint)
     forces
@@ -91,10 +92,13 @@ fn stiffnesses(frame: Frame, strengths: [Int]) -> List<F64> {
   })
 }
 
-// Each way to move one joint by a meter, east or up, that its support allows.
+// Each way to move one joint by a meter, east or up, that its support allows. They go from west
+// to east, since each then overlaps only the last few modes.
 fn nudges(frame: Frame) -> List<Shape> {
   var shapes = List<Shape>()
-  for i, joint in frame.joints {
+  positions = List.filled_by(frame.joints.size, i => i)
+  for i in positions.sorted_by(i => frame.joints[i].at.x) {
+    joint = frame.joints[i]
     if joint.support != :pin { shapes.push(nudged(frame, i, Point { x: 1.0 })) }
     if joint.support == :free { shapes.push(nudged(frame, i, Point { y: 1.0 })) }
   }
@@ -117,7 +121,14 @@ fn nudged(frame: Frame, joint: Int, move: Point) -> Shape {
 
 // Takes out as much of each mode as leaves its forces doing no work through this shape.
 fn Shape.separate_from(edit self, modes: [Mode]) {
-  for mode in modes {
+  var stretched = List<Int>()
+  for i, stretch in @stretches {
+    if stretch != 0.0 { stretched.push(i) }
+  }
+
+  // Most of the earlier modes don't reach this shape, and skipping them saves time.
+  first = modes.find_where(mode => stretched.any(i => mode.forces[i] != 0.0)) else return
+  for mode in modes[first..] {
     overlap = dot(mode.forces, @stretches) / mode.work
     add(edit @moves, -overlap, mode.shape.moves)
     add(edit @stretches, -overlap, mode.shape.stretches)
@@ -143,11 +154,11 @@ fn Mode.new(take shape: Shape, stiffness: [F64]) -> Mode {
 
 fn dot(one: [F64], other: [F64]) -> F64 {
   var total = 0.0
-  for i, value in one { total += value * other[i] }
+  for i in 0..one.size { total += one[i] * other[i] }
   total
 }
 
 fn add(edit totals: [F64], times: F64, values: [F64]) {
   if times == 0.0 { return }
-  for i, value in values { totals[i] += times * value }
+  for i in 0..values.size { totals[i] += times * values[i] }
 }

@@ -11,8 +11,9 @@ It's written in Stet, whose pages are experimental, and it has been tried only i
 
 ## How to play
 
-Press **Start**, pick a beam, and send a crew. You can give orders while the clock is paused.
+Press **Start**, pick a beam, and add it to the work list or send a crew. You can do either while the clock is paused.
 
+- **Add to list** leaves a beam's coats to the painters, who fit them around the showers.
 - **Scrape**, **Prime** and **Paint** order one coat. **Whole job** orders all that are left, but its crew stands idle while the primer dries. The line under each button says when the work will be done, or that rain will spoil it or the bridge will close first.
 - **Replace** uses a spare beam and takes five hours. For four of them there's a gap in the bridge.
 - **Peak load** colors each beam by how near it is to its limit, and **Live forces** shows the pulls and squeezes that follow a train across.
@@ -20,11 +21,27 @@ Press **Start**, pick a beam, and send a crew. You can give orders while the clo
 
 While a train is held, the line under Replace gives the first of these that applies, supposing that no more orders are given:
 
-1. The train gets across before the bridge closes: "In by 21:00. The train can cross at 21:00". That may be before or after the beam is in. If another train would be held by the time that it's in, the line adds "A later train will have to wait". Either way it's green, and Replace is highlighted in place of Whole job.
+1. The train gets across before the bridge closes: "In by 21:00. The train can cross at 21:00". That may be before or after the beam is in. If another train would be held by the time that it's in, the line adds "A later train will have to wait". Either way it's green, and Replace is highlighted in place of Add to list.
 2. The bridge closes by the time that the beam would be in: "The bridge would still close at 04:00".
 3. Otherwise it warns "In by 21:00, but the train would still overload Deck 8", naming the beam that the train's card would at that hour.
 
 **How to play**, in the page, has the rest and the keys. There are 9,999 bridges, and an address such as `?bridge=7` gives a friend the same steel, weather and trains. The browser keeps your record, and your games on the last eight bridges that you've played. If a bridge is open in two tabs, each keeps up with what you play in the other.
+
+## The work list
+
+The list holds 12 beams, in any state, and a new one goes last. A beam leaves when wet paint on it dries, whoever put it on. So one with dry paint waits for that to wear through, and one that's being replaced waits for its new steel.
+
+A free painting crew takes one coat from the list at once, and Morag's chooses before Tam's. They pass over a beam that has a crew or no steel, and take the first of these that there is, on the highest beam that needs it:
+
+1. Priming, if there's no shower in this hour or the next three.
+2. Painting, if there's none in this hour or the next two.
+3. Scraping, in any weather.
+
+Orders by hand come first. A crew on list work leaves its beam if an order is for that beam, or needs painters when none are free, and then it's the crew that's lower on the list. It also leaves if its beam is removed. It loses any half-done scraping, and is free. It has no Recall, and moving a row interrupts nobody.
+
+Each row says when its paint will be dry, or "Not before the bridge closes", or "Rusted through" if it has no steel and no riveters. Every forecast counts what the list will do, supposing no more orders or changes to it, but the line under a button and a crew's "free at" speak of just the one job. "Pause when a crew finishes" doesn't pause for a crew that goes straight on to list work, and "Find the hardest-worked rust" skips listed beams.
+
+The list is saved with the game. Once the bridge has closed, it's neither shown nor changed.
 
 ## The rules, and what's proved
 

@@ -33,6 +33,8 @@ pub fn Beam.daily_loss(self, exposure: u8) -> F64 {
 
 pub fn Beam.crew(self) -> Crew? { @job?.crew }
 
+pub fn Beam.has_list_work(self) -> Bool { @job is some(job) and job.is_from_list }
+
 pub fn Beam.is_being_replaced(self) -> Bool { @job is some(job) and job.order == :replace }
 
 pub fn Beam.is_cut_out(self) -> Bool {
@@ -71,7 +73,9 @@ pub fn suits(order: Order, surface: Surface) -> Bool {
   }
 }
 
-pub fn Beam.assign(edit self, crew: Crew, order: Order) { @job = Job { crew, order } }
+pub fn Beam.assign(edit self, crew: Crew, order: Order, is_from_list: Bool = false) {
+  @job = Job { crew, order, is_from_list }
+}
 
 pub fn Beam.dismiss(edit self) { @job = none }
 

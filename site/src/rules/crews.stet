@@ -19,7 +19,7 @@ pub table Order | label: Str  | trade: Trade | coat: Coat? {
 }
 
 // `hours_worked` counts toward the coat or the replacement that's under way.
-pub data Job { crew: Crew, order: Order, hours_worked: Size = 0 }
+pub data Job { crew: Crew, order: Order, hours_worked: Size = 0, is_from_list: Bool = false }
 
 // What a crew is doing in this hour. Each label reads on into a beam's name.
 pub table Activity | label: Str           | is_work: Bool {

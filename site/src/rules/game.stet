@@ -12,6 +12,7 @@ import ./promises {
 }
 import ./trains { Train }
 import ./weather
+import ./work_list { most_listed }
 
 // A train takes an hour to cross, and the next is due this long after it's over.
 pub const hours_between_trains = 2
@@ -28,8 +29,10 @@ pub type Line = due(hour: Int) | held(since: Int) | crossing | closed
 
 pub type Refusal = closed | occupied | out_of_order | no_crew | no_spare
 
+pub type ListRefusal = closed | full | listed | not_listed | no_such_row
+
 // For each beam, `strengths` has what it can bear now, and `forces` has the most that the next
-// train would ask of it. Both are in kilonewtons.
+// train would ask of it. Both are in kilonewtons. `list` is the painters' work list.
 pub type Game {
   pub readonly design: Design,
   pub readonly beams: List<Beam>,
@@ -39,6 +42,7 @@ pub type Game {
   pub readonly line: Line = :due(1),
   pub readonly carried: Int = 0,
   pub readonly spares: Int = first_spares,
+  pub readonly list: List<Int> = [],
 }
   claim @beams.size == @strengths.size == @forces.size == @design.strengths.size
   claim every strength in @design.strengths { strength >= 0 }
@@ -201,6 +205,39 @@ pub fn Game.recall(edit self, at: Int) {
   if not @can_recall(at) { return }
   if @beams[at].is_being_replaced() { @spares += 1 }
   @beams[at].dismiss()
+  work_list.hand_out(edit @beams, @list, @design.seed, @hour)
+}
+
+pub fn Game.refusal_to_add(self, at: Int) -> ListRefusal? {
+  if @line == :closed { return :closed }
+  if @list.has(at) { return :listed }
+  if @list.size == most_listed { return :full }
+  none
+}
+
+pub fn Game.add_to_list(edit self, at: Int) {
+  require 0 <= at < @beams.size
+
+  if @refusal_to_add(at) is some(reason) { fail reason }
+  @list.push(at)
+  work_list.hand_out(edit @beams, @list, @design.seed, @hour)
+}
+
+pub fn Game.remove_from_list(edit self, at: Int) {
+  if @line == :closed { fail ListRefusal.closed }
+  row = @list.find(at) else fail ListRefusal.not_listed
+  @list.remove(row)
+  if @beams[at].has_list_work() { @beams[at].dismiss() }
+  work_list.hand_out(edit @beams, @list, @design.seed, @hour)
+}
+
+// The top row is 0.
+pub fn Game.move_in_list(edit self, at: Int, new_row: Int) {
+  if @line == :closed { fail ListRefusal.closed }
+  row = @list.find(at) else fail ListRefusal.not_listed
+  if not (0 <= new_row < @list.size) { fail ListRefusal.no_such_row }
+  @list.remove(row)
+  @list.insert(new_row, at)
 }
 
 // Steel changes only on the hour, so a train finds the bridge as the signal judged it.
@@ -250,12 +287,12 @@ pub fn Game.advance(edit self) {
     if @carried % trains_per_spare == 0 { @spares += 1 }
   }
 
-  sky = weather.at(@design.seed, @hour)
-  @beams = List.filled_by(@beams.size, i => @beams[i].after_hour(@design.exposures[i], sky))
+  work_list.pass_hour(edit @beams, edit @list, @design, @hour)
   @strengths = strengths_of(@design, @beams)
   @forces = forces_of(@design, @strengths, @carried)
   @hour += 1
   @line = next_line(@line, @hour, is_safe(@forces, @strengths))
+  if @line != :closed { work_list.hand_out(edit @beams, @list, @design.seed, @hour) }
 }
 
 fn is_safe(forces: [Int], strengths: [Int]) -> Bool {

@@ -1,0 +1,61 @@
+// What the painters do with their work list. A list has its beams' positions, from the top row
+// down.
+import ./beam { Beam, suits }
+import ./crews { Crew, Order }
+import ./design { Design }
+import ./surface { paint_drying_hours, primer_drying_hours }
+import ./weather
+
+pub const most_listed = 12
+
+data Task { at: Int, order: Order }
+
+// Whether there's no shower in this hour, or in this many after it.
+fn stays_dry(seed: Int, hour: Int, drying_hours: Int) -> Bool {
+  for ahead in 0..=drying_hours {
+    if weather.at(seed, hour + ahead) == :shower { return false }
+  }
+
+  true
+}
+
+fn highest_needing(order: Order, beams: [Beam], list: [Int]) -> Int? {
+  list.first_where(at => {
+    beams[at].job is none and beams[at].steel > 0 and suits(order, beams[at].surface)
+  })
+}
+
+fn next_task(beams: [Beam], list: [Int], seed: Int, hour: Int) -> Task? {
+  if highest_needing(:prime, beams, list) is some(at)
+      and stays_dry(seed, hour, primer_drying_hours) {
+    return Task { at, order: :prime }
+  }
+
+  if highest_needing(:paint, beams, list) is some(at)
+      and stays_dry(seed, hour, paint_drying_hours) {
+    return Task { at, order: :paint }
+  }
+
+  Task { at: try highest_needing(:scrape, beams, list), order: :scrape }
+}
+
+// Each free painting crew takes a coat, if there's one that it may.
+pub fn hand_out(edit beams: List<Beam>, list: [Int], seed: Int, hour: Int) {
+  offer(:morag, edit beams, list, seed, hour)
+  offer(:tam, edit beams, list, seed, hour)
+}
+
+fn offer(crew: Crew, edit beams: List<Beam>, list: [Int], seed: Int, hour: Int) {
+  if beams.any(beam => beam.crew() == crew) { return }
+
+  task = next_task(beams, list, seed, hour) else return
+  beams[task.at].assign(crew, task.order, is_from_list: true)
+}
+
+// Every beam gets an hour of weather and work, and those whose paint has dried leave the list.
+pub fn pass_hour(edit beams: List<Beam>, edit list: List<Int>, design: Design, hour: Int) {
+  sky = weather.at(design.seed, hour)
+  after = List.filled_by(beams.size, i => beams[i].after_hour(design.exposures[i], sky))
+  list.retain(at => not (beams[at].surface is :wet_paint(_) and after[at].surface is :painted(_)))
+  beams = after
+}

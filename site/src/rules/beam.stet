@@ -33,7 +33,10 @@ pub fn Beam.daily_loss(self, exposure: u8) -> F64 {
 
 pub fn Beam.crew(self) -> Crew? { @job?.crew }
 
+// A crew is on a beam either for a coat that it took from the work list, or for an order by hand.
 pub fn Beam.has_list_work(self) -> Bool { @job is some(job) and job.is_from_list }
+
+pub fn Beam.has_order(self) -> Bool { @job is some(job) and not job.is_from_list }
 
 pub fn Beam.is_being_replaced(self) -> Bool { @job is some(job) and job.order == :replace }
 

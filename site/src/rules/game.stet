@@ -131,16 +131,19 @@ pub fn Game.place_of(self, crew: Crew) -> Int? { @beams.find_where(beam => beam.
 
 pub fn Game.activity(self, at: Int) -> Activity? { @beams[at].activity(@weather()) }
 
-fn Game.free_crew(self, trade: Trade) -> Crew? {
-  Crew.all.first_where(crew => crew.trade == trade and @place_of(crew) is none)
+// A crew on list work can be had as well as a free one.
+fn Game.has_crew_for(self, trade: Trade) -> Bool {
+  Crew.all.any(crew => {
+    crew.trade == trade and not @beams.any(beam => beam.crew() == crew and beam.has_order())
+  })
 }
 
 pub fn Game.refusal(self, at: Int, order: Order) -> Refusal? {
   if @line == :closed { return :closed }
-  if @beams[at].job is not none { return :occupied }
+  if @beams[at].has_order() { return :occupied }
   if not suits(order, @beams[at].surface) { return :out_of_order }
   if order == :replace and @spares == 0 { return :no_spare }
-  if @free_crew(order.trade) is none { return :no_crew }
+  if not @has_crew_for(order.trade) { return :no_crew }
   none
 }
 
@@ -154,7 +157,7 @@ spec fn differs_only_at(at: Int, before: [Beam], after: [Beam]) -> Bool {
   after.size == before.size and every i, beam in before { i == at or after[i] == beam }
 }
 
-// Sends a free crew to a beam, or fails with a Refusal.
+// Sends a crew to a beam, or fails with a Refusal.
 pub fn Game.send(edit self, at: Int, order: Order) {
   spec has_crew = any crew: Crew {
     crew.trade == order.trade and every beam in old @beams { beam.crew() != crew }
@@ -178,19 +181,20 @@ pub fn Game.send(edit self, at: Int, order: Order) {
   claim if succeeds { @spares == old @spares - cost }
 
   if @refusal(at, order) is some(reason) { fail reason }
-  crew = @free_crew(order.trade) else fail Refusal.no_crew
+  crew = work_list.make_way(edit @beams, @list, at, order.trade)
   @beams[at].assign(crew, order)
   if order == :replace { @spares -= 1 }
+  work_list.hand_out(edit @beams, @list, @design.seed, @hour)
 }
 
-// Riveters can't leave a gap in the bridge.
+// Riveters can't leave a gap in the bridge, and list work would only be taken up again.
 pub fn Game.can_recall(self, at: Int) -> Bool {
   claim result
     == (@line != :closed
       and @beams[at].job is some(job)
       and (job.order != :replace or job.hours_worked == 0))
 
-  @line != :closed and @beams[at].job is not none and not @beams[at].is_cut_out()
+  @line != :closed and @beams[at].has_order() and not @beams[at].is_cut_out()
 }
 
 pub fn Game.recall(edit self, at: Int) {

@@ -1,7 +1,7 @@
 // What the painters do with their work list. A list has its beams' positions, from the top row
 // down.
 import ./beam { Beam, suits }
-import ./crews { Crew, Order }
+import ./crews { Crew, Order, Trade }
 import ./design { Design }
 import ./surface { paint_drying_hours, primer_drying_hours }
 import ./weather
@@ -9,6 +9,12 @@ import ./weather
 pub const most_listed = 12
 
 data Task { at: Int, order: Order }
+
+fn is_free(crew: Crew, beams: [Beam]) -> Bool { beams.all(beam => beam.crew() != crew) }
+
+fn free_crew(trade: Trade, beams: [Beam]) -> Crew? {
+  Crew.all.first_where(crew => crew.trade == trade and is_free(crew, beams))
+}
 
 // Whether there's no shower in this hour, or in this many after it.
 fn stays_dry(seed: Int, hour: Int, drying_hours: Int) -> Bool {
@@ -46,10 +52,21 @@ pub fn hand_out(edit beams: List<Beam>, list: [Int], seed: Int, hour: Int) {
 }
 
 fn offer(crew: Crew, edit beams: List<Beam>, list: [Int], seed: Int, hour: Int) {
-  if beams.any(beam => beam.crew() == crew) { return }
+  if not is_free(crew, beams) { return }
 
   task = next_task(beams, list, seed, hour) else return
   beams[task.at].assign(crew, task.order, is_from_list: true)
+}
+
+// Takes crews off list work as an order by hand needs, and returns the crew that's to carry it out.
+pub fn make_way(edit beams: List<Beam>, list: [Int], at: Int, trade: Trade) -> Crew {
+  if beams[at].has_list_work() { beams[at].dismiss() }
+  if free_crew(trade, beams) is some(crew) { return crew }
+
+  lowest = list.last_where(other => beams[other].has_list_work()) else panic("no crew can be had")
+  crew = beams[lowest].crew() else panic("list work has a crew")
+  beams[lowest].dismiss()
+  crew
 }
 
 // Every beam gets an hour of weather and work, and those whose paint has dried leave the list.

@@ -1,4 +1,4 @@
-import ./game { Game, ListRefusal }
+import ./game { Game, ListRefusal, Refusal }
 import ./helpers { add_all, dozen, find, listed_at, pass, sound_except }
 
 fn job_of(game: Game, crew: Crew) -> Text {
@@ -122,4 +122,48 @@ test "once the bridge has closed, nothing is taken from the list and it can't be
   expect game.add_to_list(0) fails ListRefusal.closed
   expect game.remove_from_list(at) fails ListRefusal.closed
   expect game.move_in_list(at, 0) fails ListRefusal.closed
+}
+
+test "an order takes the crew whose beam is lower on the list" {
+  var game = listed_at(0, dozen[..3])
+  pass(edit game, 1)
+  (moved, after) = each(
+    ("Brace 4b", "scraping Deck 2, scraping Brace 4b"),
+    ("Top 8", "scraping Top 8, scraping Deck 2"),
+  )
+  game.move_in_list(find(game, moved), 0)
+  game.send(find(game, "Deck 2"), :all_coats)
+  expect painters(game) == after
+}
+
+test "an order takes a free crew before one that's on list work" {
+  var game = listed_at(0, ["Top 8"])
+  game.send(find(game, "Deck 2"), :scrape)
+  expect painters(game) == "scraping Top 8, scraping Deck 2"
+}
+
+test "an order for a listed beam moves just its own crew, and starts the scraping again" {
+  var game = listed_at(0, dozen[..3])
+  pass(edit game, 1)
+  game.send(find(game, "Top 8"), :scrape)
+  pass(edit game, 1)
+  expect painters(game) == "scraping Top 8, priming Brace 4b"
+}
+
+test "riveters take a beam from its painters, who go on to the next" {
+  var game = listed_at(0, dozen[..3])
+  game.send(find(game, "Top 8"), :replace)
+  expect painters(game) == "scraping Deck 3, scraping Brace 4b"
+}
+
+test "a refused order moves nobody, and list work can't be recalled" {
+  var game = listed_at(0, dozen[..3])
+  game.send(find(game, "Post 1"), :replace)
+  pass(edit game, 1)
+  (before, at) = (copy game, find(game, "Top 8"))
+  expect game.send(at, :paint) fails Refusal.out_of_order
+  expect game.send(at, :replace) fails Refusal.no_crew
+  expect not game.can_recall(at)
+  game.recall(at)
+  expect game == before
 }

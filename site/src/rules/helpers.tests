@@ -1,5 +1,7 @@
 // Helpers for the tests of the rules.
+import random
 import ./beam { Beam }
+import ./crews { Order }
 import ./game { Game }
 
 pub fn find(game: Game, name: Str) -> Int {
@@ -38,3 +40,34 @@ pub const dozen: List<Str> = [
   "Top 8", "Brace 4b", "Deck 3", "Deck 2", "Brace 6b", "Brace 6a", "Top 4", "Post 6", "Top 2",
   "Post 1", "Strut 2", "Brace 7a",
 ]
+
+pub type Move = add | remove | move(row: Int) | send(Order) | recall | wait
+
+// Most moves are on a listed beam or one that has a crew, so that they get in each other's way.
+pub fn draw_move(game: Game, edit rng: random.Rng) -> (Int, Move) {
+  anywhere = rng.below(game.beams.size)
+  near = game.list + game.positions().filter(at => game.beams[at].job is not none)
+  at = if near.is_empty() or rng.below(4) == 0 { anywhere } else { near[rng.below(near.size)] }
+  match rng.below(16) {
+    0..=2 => (anywhere, :add)
+    3 => (at, :remove)
+    4 => (at, :move(rng.below(game.list.size + 1)))
+    5..=7 => (at, :send(Order.all[rng.below(Order.all.size)]))
+    8 => (at, :recall)
+    else => (at, :wait)
+  }
+}
+
+// Returns false if the move is refused.
+pub fn make_move(edit game: Game, at: Int, move: Move) -> Bool {
+  match move {
+    :add => game.add_to_list(at) catch _ { return false }
+    :remove => game.remove_from_list(at) catch _ { return false }
+    :move(row) => game.move_in_list(at, row) catch _ { return false }
+    :send(order) => game.send(at, order) catch _ { return false }
+    :recall => game.recall(at)
+    :wait => game.advance()
+  }
+
+  true
+}

@@ -113,12 +113,13 @@ test "a change to the list is refused for each reason" {
   expect game == listed_at(0, dozen)
 }
 
-// The bridge closes at hour 94, just as this scraping ends.
+// The bridge closes at hour 94, just as the first two beams are scraped.
 test "once the bridge has closed, nothing is taken from the list and it can't be changed" {
-  var game = listed_at(92, ["Top 8"])
+  var game = listed_at(92, dozen[..3])
   at = find(game, "Top 8")
   pass(edit game, 2)
   expect game.line == :closed and painters(game) == "free, free"
+  expect game.beams[game.list[2]].steel > 0
   expect game.add_to_list(0) fails ListRefusal.closed
   expect game.remove_from_list(at) fails ListRefusal.closed
   expect game.move_in_list(at, 0) fails ListRefusal.closed

@@ -1,4 +1,5 @@
-// What will happen if no more orders are given. It's found by running the rules themselves forward.
+// What will happen if no more orders are given, and the work list isn't changed. It's found by
+// running the rules themselves forward.
 import ./beam { Beam, replacement_hours }
 import ./crews { Order }
 import ./game { Game, hours_between_trains }
@@ -6,6 +7,7 @@ import ./loading
 import ./surface { Coat }
 import ./survey
 import ./trains { Train }
+import ./work_list
 
 // A coming train, and the beam that it will work hardest. `hour` is the earliest that it can cross.
 pub data Departure { key number: Int, train: Train, hour: Int, worst: Int, percent: Int }
@@ -34,9 +36,8 @@ fn game_at_hour(take game: Game, hour: Int) -> Game {
 
 fn departure(game: Game, number: Int, hour: Int) -> Departure {
   train = trains.numbered(game.design.seed, number)
-  strengths = List.filled_by(game.beams.size, at => {
-    beam_at_hour(game, at, hour).strength(game.design.strengths[at])
-  })
+  beams = beams_at_hour(game, hour)
+  strengths = List.filled_by(beams.size, at => beams[at].strength(game.design.strengths[at]))
 
   var found = Departure { number, train, hour, worst: 0, percent: 0 }
   for at, force in loading.peak_forces(game.design.frame, strengths, train) {
@@ -47,13 +48,15 @@ fn departure(game: Game, number: Int, hour: Int) -> Departure {
   found
 }
 
-fn beam_at_hour(game: Game, at: Int, hour: Int) -> Beam {
-  var beam = game.beams[at]
-  for ahead in 0..hour - game.hour {
-    beam = beam.after_hour(game.design.exposures[at], game.weather(hours_ahead: ahead))
+// Unlike the game itself, this goes on past the closing, for the trains that are behind a hold.
+fn beams_at_hour(game: Game, hour: Int) -> List<Beam> {
+  var beams = game.beams, list = game.list
+  for now in game.hour..hour {
+    work_list.pass_hour(edit beams, edit list, game.design, now)
+    work_list.hand_out(edit beams, list, game.design.seed, now + 1)
   }
 
-  beam
+  beams
 }
 
 // How a job turns out, and at what hour. While a train is held, a replacement that's in before the
@@ -117,21 +120,41 @@ fn of_painting(take game: Game, at: Int) -> Outcome {
       }
     }
 
-    if after.job is none and not after.surface.is_wet() {
+    if not after.has_order() and not after.surface.is_wet() {
       return if after.surface is :bare(_) { :scraped(hour) } else { :dry(hour) }
     }
   }
 }
 
-// The hour at which the crew on a beam will have finished. It's none if the bridge will close
-// first.
+// The hour at which the crew on a beam will have finished its job, though it may go straight on to
+// list work. It's none if the bridge will close first.
 pub fn free_at(take game: Game, at: Int) -> Int? {
-  while game.beams[at].job is not none {
+  job = copy game.beams[at].job else return game.hour
+
+  // A job is never followed at once by the same order from the list, since that coat is done.
+  while game.beams[at].job is some(now) and now.order == job.order {
     if game.line == :closed { return none }
     game.advance()
   }
 
   game.hour
+}
+
+// The hour at which each listed beam's paint will be dry, for those that it will before the
+// closing.
+pub fn dry_hours(take game: Game) -> Map<Int, Int> {
+  var found = Map<Int, Int>()
+  while not game.list.is_empty() {
+    listed = copy game.list
+    game.advance()
+    if game.line == :closed { break }
+
+    for at in listed {
+      if not game.list.has(at) { found[at] = game.hour }
+    }
+  }
+
+  found
 }
 
 // The hour at which a held train will get away. It's none if the bridge will close first.

@@ -1,7 +1,7 @@
 import random
 import ./crews { Crew }
 import ./design { Seed }
-import ./helpers { find, pass, sound, sound_except }
+import ./helpers { draw_move, find, listed_at, make_move, pass, sound, sound_except }
 
 fn rusty_at_hour(hour: Int) -> Game {
   var game = sound_except("Deck 1", Beam(9000, :rusty))
@@ -75,7 +75,7 @@ test "the departures foretell what the signal does, up to the first that's held"
 }
 
 // A game in which crews have been sent about at random, until the last hour.
-fn busy(seed: Seed, luck: u16) -> Game {
+fn busy(seed: Seed, luck: u16, uses_list: Bool) -> Game {
   var game = Game(seed), rng = random.new(luck)
   for _ in 0..rng.below(90) {
     at = rng.below(6) * 5
@@ -83,10 +83,21 @@ fn busy(seed: Seed, luck: u16) -> Game {
       if rng.below(4) == 0 and game.refusal(at, order) is none { game.send(at, order) }
     }
 
+    if uses_list { change_list(edit game, edit rng) }
     game.advance()
   }
 
   game
+}
+
+// It lists one of the beams that get the orders, or else makes any move at all.
+fn change_list(edit game: Game, edit rng: random.Rng) {
+  (at, move) = draw_move(game, edit rng)
+  if move == :wait {
+    _ = make_move(edit game, rng.below(6) * 5, :add)
+  } else {
+    _ = make_move(edit game, at, move)
+  }
 }
 
 fn next_crossing(take game: Game) -> Int? {
@@ -119,7 +130,7 @@ fn comes_true(take game: Game, at: Int, outcome: Outcome) -> Bool {
 
   is_just_in = before.is_cut_out() and game.beams[at].steel == 10_000
   match outcome {
-    :too_late(_) => before.job is not none or was.is_wet()
+    :too_late(_) => before.has_order() or was.is_wet()
     :replaced(_, holds_train) => is_just_in and not is_in_hold and held.is_empty() != holds_train
     :frees_train(_, hour, holds_later_train) => is_just_in
       and is_in_hold
@@ -135,7 +146,7 @@ fn comes_true(take game: Game, at: Int, outcome: Outcome) -> Bool {
 }
 
 test "every order turns out as its outlook said" (seed: Seed, luck: u16, place: u8) {
-  (start, at) = (busy(seed, luck), Int(place % 6) * 5)
+  (start, at) = (busy(seed, luck, each(false, true)), Int(place % 6) * 5)
   for order in Order.all {
     outcome = of_order(start, at, order) else continue
     var game = copy start
@@ -150,8 +161,12 @@ test "while a train is held, every replacement turns out as its outlook said" (
   waited: u8,
 ) {
   set_time_limit(120s)
-  var start = busy(seed, luck)
+  var start = busy(seed, luck, each(false, true))
   while start.line is not :held(_) | :closed { start.advance() }
+  if not start.list.is_empty() {
+    for at in start.overloaded() { _ = make_move(edit start, at, :add) }
+  }
+
   pass(edit start, waited % 12)
   for at in start.overloaded() + start.positions().filter(other => other % 8 == luck % 8) {
     outcome = of_order(start, at, :replace) else continue
@@ -161,19 +176,27 @@ test "while a train is held, every replacement turns out as its outlook said" (
   }
 }
 
+// Whether the crew is free, or has only now taken a coat from the list.
+fn has_just_finished(game: Game, crew: Crew) -> Bool {
+  at = game.place_of(crew) else return true
+  game.beams[at].job is some(job) and job.is_from_list and job.hours_worked == 0
+}
+
 test "each crew is free just when the roster said, if that's before the closing" (
   seed: Seed,
   luck: u16,
 ) {
-  start = busy(seed, luck)
+  start = busy(seed, luck, each(false, true))
   for crew in Crew.all {
     at = start.place_of(crew) else continue
     var game = copy start
     if free_at(start, at) is some(hour) {
-      pass(edit game, hour - 1 - game.hour)
-      expect game.place_of(crew) == at
-      pass(edit game, 1)
-      expect game.place_of(crew) is none
+      expect hour > game.hour
+      while game.hour < hour {
+        expect game.place_of(crew) == at
+        game.advance()
+        expect has_just_finished(game, crew) == (game.hour == hour)
+      }
     } else {
       pass(edit game, 24)
       expect game.line == :closed and game.place_of(crew) == at
@@ -182,7 +205,7 @@ test "each crew is free just when the roster said, if that's before the closing"
 }
 
 test "the departures allow for work and for holds" (seed: Seed, luck: u16) {
-  var game = busy(seed, luck)
+  var game = busy(seed, luck, each(false, true))
   for coming in departures(game) {
     pass(edit game, coming.hour - game.hour)
     expect game.hour == coming.hour and game.line is not :due(_)
@@ -193,4 +216,41 @@ test "the departures allow for work and for holds" (seed: Seed, luck: u16) {
     while game.line is :held(_) { game.advance() }
     if game.line == :closed { return }
   }
+}
+
+test "each row is dry just when it said, or not before the closing" (seed: Seed, luck: u16) {
+  set_time_limit(120s)
+  var game = busy(seed, luck, true), dried = Map<Int, Int>()
+  (rows, foretold) = (copy game.list, dry_hours(game))
+  while game.line != :closed {
+    was_wet = rows.filter(at => game.beams[at].surface is :wet_paint(_))
+    game.advance()
+    for at in was_wet {
+      if game.beams[at].surface is :painted(_) and game.line != :closed {
+        _ = dried.get_or_insert(at, game.hour)
+      }
+    }
+  }
+
+  expect foretold == dried
+}
+
+test "paint that dries just as the bridge closes isn't dry before it" {
+  (wet_hours, expected) = each<(u8, Int?)>((12, 12), (13, none))
+  start = sound_except("Top 1", Beam(500, :rusty))
+  var beams = copy start.beams
+  beams[0] = Beam(10_000, :wet_paint(wet_hours))
+  var game = Game.of(start.design, beams)
+  game.add_to_list(0)
+  expect dry_hours(game).get(0) == expected
+}
+
+test "an order's outlook and a crew's free hour stop at the one job, though the list goes on" {
+  game = listed_at(0, ["Top 8"])
+  at = find(game, "Top 8")
+  expect free_at(game, at) == 2 and of_order(game, at, :scrape) == :scraped(2)
+
+  var later = copy game
+  pass(edit later, 2)
+  expect free_at(later, at) == 3 and of_order(later, at, :prime) == :dry(6)
 }

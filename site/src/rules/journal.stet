@@ -5,8 +5,21 @@ import ./crews { Order }
 import ./design { Seed }
 import ./game { Game }
 
-// An entry with no order is a recall.
-pub data Entry { hour: Int, at: Int, order: Order? }
+pub type ListChange = add | remove | move(row: Int)
+
+// An entry has an order or a change to the work list, and one with neither is a recall.
+pub data Entry { hour: Int, at: Int, order: Order?, list: ListChange? = none }
+
+// Fails if the game refuses it.
+pub fn Entry.apply(self, edit game: Game) {
+  match (@order, @list) {
+    (some(order), _) => game.send(@at, order)
+    (none, some(:add)) => game.add_to_list(@at)
+    (none, some(:remove)) => game.remove_from_list(@at)
+    (none, some(:move(row))) => game.move_in_list(@at, row)
+    (none, none) => game.recall(@at)
+  }
+}
 
 pub data Journal { seed: Seed, hour: Int = 0, entries: List<Entry> = [] }
 pub Journal is Json
@@ -21,18 +34,15 @@ pub fn Journal.includes(self, earlier: Journal) -> Bool {
     and @entries[earlier.entries.size..].all(entry => entry.hour >= earlier.hour)
 }
 
-// It's none if the journal sends a crew that couldn't have gone. A recall that couldn't have been
-// made changes nothing, as in play.
+// It's none if the journal sends a crew that couldn't have gone, or makes a change to the list that
+// would have been refused. A recall that couldn't have been made changes nothing, as in play.
 pub fn Journal.replay(self) -> Game? {
   var game = Game(@seed)
   for entry in @entries {
     run_until(edit game, entry.hour)
     if entry.hour != game.hour or not (0 <= entry.at < game.beams.size) { return none }
 
-    match entry.order {
-      some(order) => game.send(entry.at, order) catch _ { return none }
-      none => game.recall(entry.at)
-    }
+    entry.apply(edit game) catch _ { return none }
   }
 
   run_until(edit game, @hour)

@@ -1,4 +1,6 @@
-import ./helpers { pass }
+import json
+import random
+import ./helpers { draw_move, make_move, pass }
 
 test "a journal gives back the game that it was kept for" (
   seed: Seed,
@@ -17,6 +19,47 @@ test "a journal gives back the game that it was kept for" (
   }
 
   expect Journal { seed, hour: game.hour, entries }.replay() == game
+}
+
+test "a game with a work list comes back from its saved text" (seed: Seed, luck: u16) {
+  var game = Game(seed), rng = random.new(luck), entries = List<Entry>()
+  for _ in 0..100 {
+    (at, move) = draw_move(game, edit rng)
+    if not make_move(edit game, at, move) { continue }
+
+    recall = Entry { hour: game.hour, at, order: none }
+    match move {
+      :add => entries.push(Entry { ..recall, list: :add })
+      :remove => entries.push(Entry { ..recall, list: :remove })
+      :move(row) => entries.push(Entry { ..recall, list: :move(row) })
+      :send(order) => entries.push(Entry { ..recall, order })
+      :recall => entries.push(recall)
+      :wait => {}
+    }
+  }
+
+  text = json.encode(Journal { seed, hour: game.hour, entries })
+  expect json.decode<Journal>(text).replay() == game
+}
+
+test "a save from before the work list reads and is written as it was" {
+  text = `{"seed":1892,"hour":3,"entries":[{"hour":0,"at":2,"order":"replace"},{"hour":0,"at":2}]}`
+  journal = json.decode<Journal>(text)
+  expect journal.replay() == Journal { seed: 1892, hour: 3 }.replay()
+  expect json.encode(journal) == text
+}
+
+test "a journal whose list couldn't have been changed that way is refused" {
+  added = Entry { hour: 0, at: 2, order: none, list: :add }
+  misfit = each(
+    added,
+    Entry { ..added, at: 46 },
+    Entry { ..added, at: 3, list: :remove },
+    Entry { ..added, list: :move(1) },
+    Entry { ..added, list: :move(-1) },
+  )
+  expect Journal { seed: 1892, entries: [added] }.replay()?.list == [2]
+  expect Journal { seed: 1892, entries: [added, misfit] }.replay() is none
 }
 
 test "an impossible journal is refused" {

@@ -3,12 +3,13 @@ import widgets/shortcuts { Command }
 import ./rules/crews { Order }
 import ./session { Lens }
 
-pub type Action = toggle_pause | next_lens | find_urgent | send(Order)
+pub type Action = toggle_pause | next_lens | find_urgent | toggle_listed | send(Order)
 
 pub const commands: List<Command<Action>> = [
   Command { id: :toggle_pause, label: "Start or pause", keys: "p" },
   Command { id: :next_lens, label: "Change the view", keys: "v" },
   Command { id: :find_urgent, label: "Find the hardest-worked rust", keys: "f" },
+  Command { id: :toggle_listed, label: "Add to list, or remove from it", keys: "l" },
   Command { id: :send(:all_coats), label: "Whole job", keys: "w" },
   Command { id: :send(:scrape), label: "Scrape", keys: "1" },
   Command { id: :send(:prime), label: "Prime", keys: "2" },
@@ -24,6 +25,7 @@ pub fn press(key: KeyEvent) {
     :toggle_pause => session.toggle_pause()
     :next_lens => session.set_lens(Lens.all[(Int(session.lens) + 1) % Lens.all.size])
     :find_urgent => session.select_urgent()
+    :toggle_listed => if session.selected is some(at) { session.toggle_listed(at) }
     :send(order) => if session.selected is some(at) { session.send(at, order) }
   }
 }

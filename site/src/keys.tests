@@ -1,5 +1,5 @@
 import test_tabs { css, wait }
-import ./playing { open_bridge, read_text }
+import ./playing { open_bridge, pick, read_text }
 
 with test_tabs
 
@@ -24,4 +24,13 @@ test "the handbook stops the clock, and keys give no orders behind it" {
   wait(10s)
   tab.click("Back to the bridge")
   expect read_text(tab, "#clock") == "06:00" and tab.count(css(".cradle.aloft")) == 0
+}
+
+test "L lists a beam or removes it, and F skips the beams that are listed" {
+  tab = open_bridge()
+  for key in ["l", "f", "l", "f", "l", "f", "l", "f"] { tab.press(key) }
+  expect read_text(tab, ".roster small button, .inspector h2") == "Top 8 | Brace 4b | Deck 2"
+  pick(tab, "Top 8")
+  tab.press("l")
+  expect read_text(tab, ".roster small button") == "Deck 3 | Brace 4b"
 }

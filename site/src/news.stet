@@ -1,4 +1,5 @@
 // What happened in an hour that the player would want to know.
+import ./rules/crews { Crew }
 import ./rules/game { Game }
 import ./rules/surface { Surface }
 
@@ -21,8 +22,9 @@ fn setback(before: Surface, after: Surface, name: Str) -> Text? {
   }
 }
 
+// A crew that has gone straight on to list work doesn't count.
 pub fn has_crew_finished(before: Game, after: Game) -> Bool {
-  before.positions().any(at => before.beams[at].job is not none and after.beams[at].job is none)
+  Crew.all.any(crew => before.place_of(crew) is not none and after.place_of(crew) is none)
 }
 
 test setback {

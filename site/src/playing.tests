@@ -47,3 +47,13 @@ pub fn play_until_stopped(tab: BrowserTab) {
   tab.click(css(".play"))
   expect becomes_true(5m, () => read_text(tab, ".play") != "Pause")
 }
+
+pub fn add_to_list(tab: BrowserTab, beams: [Str]) {
+  for beam in beams {
+    pick(tab, beam)
+    tab.click("Add to list")
+  }
+}
+
+// What Morag's crew and Tam's are doing.
+pub fn painters(tab: BrowserTab) -> Text { read_text(tab, ".crew-morag small, .crew-tam small") }

@@ -6,7 +6,7 @@ import ./record { Record }
 import ./rules/crews { Order }
 import ./rules/design { Seed, last_seed }
 import ./rules/game { Game }
-import ./rules/journal { Entry, Journal }
+import ./rules/journal { Entry, Journal, ListChange }
 import ./rules/outlook
 import ./rules/survey
 import ./saves
@@ -45,6 +45,7 @@ pub live loads = survey.loads(@current)
 pub live handover = @selected.map(at => survey.handover(@current, at))
 pub live is_closed = @current.line == :closed
 pub live is_running = not @is_paused and not @is_closed
+pub live work_list: List<Int> = if @is_closed { [] } else { @current.list }
 pub live has_begun = @current.hour > 0 or @progress > 0.0
 
 live score = Record { trains: @current.carried, bridge: @current.design.name }
@@ -70,8 +71,11 @@ fn save() {
   if linked_seed() != @journal.seed { router.replace("?bridge={@journal.seed}") }
 }
 
-fn note_order(at: Int, order: Order?) {
-  @journal.entries.push(Entry { hour: @current.hour, at, order })
+// The panel already shows why an order is refused.
+fn carry_out(at: Int, order: Order? = none, list: ListChange? = none) {
+  entry = Entry { hour: @current.hour, at, order, list }
+  entry.apply(edit @current) catch _ { return }
+  @journal.entries.push(entry)
   save()
 }
 
@@ -107,16 +111,13 @@ pub fn select(at: Int) { @selected = at }
 
 pub fn select_urgent() { @selected = survey.most_urgent(@current) }
 
-// The panel already shows why an order is refused.
-pub fn send(at: Int, order: Order) {
-  @current.send(at, order) catch _ { return }
-  note_order(at, order)
-}
+pub fn send(at: Int, order: Order) { carry_out(at, order: order) }
 
-pub fn recall(at: Int) {
-  @current.recall(at)
-  note_order(at, none)
-}
+pub fn recall(at: Int) { carry_out(at) }
+
+pub fn change_list(at: Int, change: ListChange) { carry_out(at, list: change) }
+
+pub fn toggle_listed(at: Int) { change_list(at, if @current.list.has(at) { :remove } else { :add }) }
 
 // If another tab plays this bridge, this one stops and keeps up, or its next save would undo that.
 task follow_other_tabs {

@@ -1,6 +1,6 @@
 import test_tabs { css }
 import ../playing {
-  give_order, open_bridge, open_neglected, play_until, play_until_stopped, read_text,
+  add_to_list, give_order, open_bridge, open_neglected, play_until, play_until_stopped, read_text,
 }
 
 with test_tabs
@@ -72,4 +72,15 @@ test "the trains behind a hold are timed and weighed from when it ends" {
   promised = tab.texts(css(".departures small"))[1]
   play_until(tab, "14:00")
   expect tab.count(css(".signal.clear")) == 1 and tab.texts(css(".departures small"))[0] == promised
+}
+
+// Hour 35 is day 2, 17:00.
+test "a train's card counts what the work list will do" {
+  tab = open_neglected(35, seed: 13)
+  card = ".departures li:last-child :is(.caption span, strong, small)"
+  expect read_text(tab, card) == "04:00 | Will be held | Coal train | Loads Deck 8 to 106%"
+  add_to_list(tab, ["Deck 8"])
+  expect read_text(tab, card) == "04:00 | Can cross | Coal train | Loads Deck 8 to 98%"
+  play_until(tab, "04:00")
+  expect tab.count(css(".signal.clear")) == 1 and tab.count(css(".train.coal")) == 1
 }

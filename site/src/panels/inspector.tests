@@ -22,16 +22,17 @@ test "coats can be ordered only in turn, and paint keeps the steel that's left" 
   set_time_limit(120s)
   tab = open_bridge()
   tab.click("Post 1")
-  expect open_orders(tab) == "Whole job | Scrape | Replace"
+  expect open_orders(tab) == "Add to list | Whole job | Scrape | Replace"
   tab.click("Scrape")
-  expect open_orders(tab) == "" and read_text(tab, ".orders p") == "A crew is already here"
+  expect open_orders(tab) == "Add to list"
+    and read_text(tab, ".orders p") == "A crew is already here"
 
   play_until(tab, "08:00")
-  expect open_orders(tab) == "Whole job | Prime | Replace"
+  expect open_orders(tab) == "Add to list | Whole job | Prime | Replace"
   expect read_text(tab, "#one-coat p") == "Dry by 12:00"
   tab.click("Prime")
   play_until(tab, "11:00")
-  expect open_orders(tab) == "Whole job | Replace"
+  expect open_orders(tab) == "Add to list | Whole job | Replace"
   expect read_text(tab, "#one-coat p") == "The primer has to dry first"
 
   play_until(tab, "12:00")
@@ -45,7 +46,7 @@ test "coats can be ordered only in turn, and paint keeps the steel that's left" 
 
   // Since it dried, six fair hours and two wet ones have worn 10 × 21 from the paint's 3,000.
   expect read_text(tab, "#condition") == "Losing no steel. 93% of its paint is left."
-  expect open_orders(tab) == "Replace"
+  expect open_orders(tab) == "Add to list | Replace"
   expect tab.count(css("[aria-label='Post 1'] .look-paint")) == 1
 }
 
@@ -69,7 +70,7 @@ test "a replacement leaves a gap, and then brings back the beam's full strength"
   expect read_text(tab, "#steel small") == "Can bear 0 kN" and tab.count(steel) == 0
   play_until(tab, "11:00")
   expect read_text(tab, "#steel small") == "Can bear 4,600 kN" and tab.count(steel) == 1
-  expect open_orders(tab) == "Whole job | Scrape | Replace"
+  expect open_orders(tab) == "Add to list | Whole job | Scrape | Replace"
 }
 
 fn drawn_width(tab: BrowserTab, part: Str) -> F64 {

@@ -1,5 +1,5 @@
-// The buttons that send a crew to a beam. Each says how its job would turn out, or why it can't
-// begin.
+// The buttons that list a beam or send a crew to it. Each order says how its job would turn out, or
+// why it can't begin.
 import icons { Icon }
 import ../rules/crews { Order }
 import ../rules/outlook { Outcome }
@@ -17,8 +17,9 @@ pub view Orders(at: Int) {
   live frees_train = @replacement is some(:frees_train(_, _, _))
 
   <div class="orders">
+    <div id="listing"><ListButton at={at} class.primary={not @frees_train}/></div>
     <div id="whole-job">
-      <OrderButton at={at} order={:all_coats} class.primary={not @frees_train}>
+      <OrderButton at={at} order={:all_coats}>
         <Icon name={icons.paint_roller}/>
       </OrderButton>
       <Prospect at={at} order={:all_coats} outcome={@whole_job}/>
@@ -40,6 +41,21 @@ pub view Orders(at: Int) {
       <Prospect at={at} order={:replace} outcome={@replacement}/>
     </div>
   </div>
+}
+
+view ListButton(at: Int, ...button) {
+  live is_listed = session.work_list.has(at)
+  live refusal = session.current.refusal_to_add(at)
+
+  <button
+    disabled={not @is_listed and @refusal is not none}
+    on.click={session.toggle_listed(at)}
+    ...
+  >
+    <Icon name={if @is_listed { icons.list_x } else { icons.list_plus }}/>
+    if @is_listed { "Remove from list" } else { "Add to list" }
+  </button>
+  if @refusal == :full { <p class="muted">"The list is full"</p> }
 }
 
 view OrderButton(at: Int, order: Order, children: view(), ...button) {

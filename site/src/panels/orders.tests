@@ -1,5 +1,7 @@
 import test_tabs { BrowserTab, css }
-import ../playing { open_bridge, open_neglected, pick, play_until, read_text }
+import ../playing {
+  add_to_list, open_bridge, open_neglected, painters, pick, play_until, read_text,
+}
 
 with test_tabs
 
@@ -16,19 +18,19 @@ test "Replace says whether it frees a held train, and is highlighted if so" {
   expect advice(tab, "Brace 6a") == ("In by 21:00. The train can cross at 21:00", false, "Replace")
   expect advice(tab, "Top 4") == ("In by 21:00. The train can cross at 17:00", false, "Replace")
   expect advice(tab, "Top 9")
-    == ("In by 21:00, but the train would still overload Brace 6a", true, "Whole job")
+    == ("In by 21:00, but the train would still overload Brace 6a", true, "Add to list")
 }
 
-test "with no train held, Whole job is highlighted" {
+test "with no train held, Add to list is highlighted" {
   tab = open_bridge()
-  expect advice(tab, "Deck 1") == ("In by 11:00. Trains can still cross", false, "Whole job")
+  expect advice(tab, "Deck 1") == ("In by 11:00. Trains can still cross", false, "Add to list")
 }
 
 test "a hold that takes two replacements names the second beam" {
   tab = open_neglected(82, seed: 33)
   expect advice(tab, "Top 6").0 == "In by 21:00, but the train would still overload Deck 8"
   tab.click("Replace")
-  expect advice(tab, "Deck 8") == ("The riveters are busy", false, "Whole job")
+  expect advice(tab, "Deck 8") == ("The riveters are busy", false, "Add to list")
 
   play_until(tab, "21:00")
   expect read_text(tab, ".departures li:first-child button") == "Deck 8"
@@ -44,12 +46,12 @@ test "a beam that's in at the closing hour can still free the train" {
   tab = open_neglected(65, seed: 1)
   expect advice(tab, "Deck 7") == ("In by 04:00. The train can cross at 04:00", false, "Replace")
   play_until(tab, "00:00")
-  expect advice(tab, "Deck 7") == ("The bridge would still close at 04:00", true, "Whole job")
+  expect advice(tab, "Deck 7") == ("The bridge would still close at 04:00", true, "Add to list")
 }
 
 test "a beam that's in at the closing hour is too late if others are overloaded" {
   tab = open_neglected(89)
-  expect advice(tab, "Brace 6a") == ("The bridge would still close at 04:00", true, "Whole job")
+  expect advice(tab, "Brace 6a") == ("The bridge would still close at 04:00", true, "Add to list")
 }
 
 test "Replace says if the gap that frees one train will hold the next" {
@@ -61,4 +63,23 @@ test "Replace says if the gap that frees one train will hold the next" {
   expect tab.count(css(".signal.clear")) == 1
   play_until(tab, "22:00")
   expect tab.count(css(".hold-notice")) == 1
+}
+
+test "a beam can be listed whoever is on it, and then the button removes it" {
+  tab = open_bridge()
+  pick(tab, "Top 8")
+  tab.click("Replace")
+  tab.click("Add to list")
+  expect read_text(tab, "#listing") == "Remove from list"
+  tab.click("Remove from list")
+  expect read_text(tab, "#listing") == "Add to list"
+}
+
+test "crews on list work stop no order, and each line speaks of its one job" {
+  tab = open_bridge()
+  add_to_list(tab, ["Brace 4b", "Top 8"])
+  expect read_text(tab, ".orders p")
+    == "Dry by 15:00 | Scraped by 08:00 | In by 11:00. Trains can still cross"
+  tab.click("Whole job")
+  expect painters(tab) == "Scraping Brace 4b · free at 08:00 | Scraping Top 8 · free at 13:00"
 }

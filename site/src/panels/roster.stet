@@ -40,7 +40,9 @@ view CrewRow(crew: Crew) {
         <BeamLink at={at}/>
         if outlook.free_at(@game, at) is some(hour) { " · free at {words.clock(hour)}" }
       </small>
-      if @game.can_recall(at) {
+      if @game.beams[at].has_list_work() {
+        <span class="badge list-work">"List work"</span>
+      } else if @game.can_recall(at) {
         <button
           class="link recall"
           aria-label="Recall {crew.title()}"

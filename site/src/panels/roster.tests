@@ -1,5 +1,7 @@
 import test_tabs { css }
-import ../playing { give_order, open_bridge, play_until, play_until_stopped, read_text }
+import ../playing {
+  add_to_list, give_order, open_bridge, painters, play_until, play_until_stopped, read_text,
+}
 
 with test_tabs
 
@@ -70,4 +72,24 @@ test "a beam that's scraped and then forgotten rusts over, and the player is tol
   expect tab.count(css(".toast")) == 0
   play_until(tab, "16:00")
   expect tab.is_visible("Post 1 rusted over before it was primed.")
+}
+
+// Jobs end in every hour from 08:00, but until 13:00 there's always another coat to take.
+test "the clock doesn't stop for a crew that goes straight on to list work" {
+  tab = open_bridge()
+  tab.click("Pause when a crew finishes")
+  give_order(tab, "Post 1", "Scrape")
+  add_to_list(tab, ["Top 8", "Brace 4b", "Deck 3", "Deck 2"])
+  play_until_stopped(tab)
+  expect read_text(tab, "#clock") == "13:00"
+}
+
+test "the clock stops for riveters, though painters take over their beam" {
+  tab = open_bridge()
+  tab.click("Pause when a crew finishes")
+  give_order(tab, "Post 1", "Replace")
+  add_to_list(tab, ["Post 1"])
+  play_until_stopped(tab)
+  expect read_text(tab, "#clock") == "11:00"
+  expect painters(tab) == "Scraping Post 1 · free at 13:00 | Ready for orders"
 }

@@ -47,11 +47,12 @@ pub fn loads(game: Game) -> List<Load> {
   })
 }
 
-// Of the beams that have neither paint nor a crew, the one that's nearest its limit.
+// Of the beams that have no paint, no crew and no place on the list, the one that's nearest its limit.
 pub fn most_urgent(game: Game) -> Int? {
   found = loads(game)
   game.positions()
     .filter(at => game.beams[at].job is none and not game.beams[at].surface.has_paint())
+    .filter(at => not game.list.has(at))
     .max_by(at => found[at].percent)
 }
 

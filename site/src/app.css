@@ -8,8 +8,9 @@
   .page { padding-inline: 0.5rem }
   .desk { grid-template-columns: minmax(0, 1fr) }
   .column { display: contents }
-  .desk :global(.closure) { order: -4 }
-  .desk :global(.stage), .desk :global(.forecast) { order: -3 }
-  .desk :global(.inspector) { order: -2 }
-  .desk :global(.roster) { order: -1 }
+  .desk :global(.closure) { order: -5 }
+  .desk :global(.stage), .desk :global(.forecast) { order: -4 }
+  .desk :global(.inspector) { order: -3 }
+  .desk :global(.roster) { order: -2 }
+  .desk :global(.work-list) { order: -1 }
 }

@@ -10,6 +10,7 @@ import ./panels/masthead { Masthead }
 import ./panels/register { Register }
 import ./panels/roster { Roster }
 import ./panels/stage { Stage }
+import ./panels/work_list { WorkList }
 import ./session
 
 view Page() {
@@ -20,11 +21,13 @@ view Page() {
         <Stage/>
         <Forecast/>
         <Departures/>
+        if not session.is_closed { <WorkList/> }
         <Register/>
       </div>
       <div class="column">
-        if session.is_closed { <Closure/> } else { <Roster/> }
+        if session.is_closed { <Closure/> }
         <Inspector/>
+        if not session.is_closed { <Roster/> }
       </div>
     </div>
     <dialog.ConfirmDialog/>

@@ -29,7 +29,7 @@ test "the handbook stops the clock, and keys give no orders behind it" {
 test "L lists a beam or removes it, and F skips the beams that are listed" {
   tab = open_bridge()
   for key in ["l", "f", "l", "f", "l", "f", "l", "f"] { tab.press(key) }
-  expect read_text(tab, ".roster small button, .inspector h2") == "Top 8 | Brace 4b | Deck 2"
+  expect read_text(tab, ".inspector h2, .roster small button") == "Deck 2 | Top 8 | Brace 4b"
   pick(tab, "Top 8")
   tab.press("l")
   expect read_text(tab, ".roster small button") == "Deck 3 | Brace 4b"

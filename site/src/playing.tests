@@ -57,3 +57,8 @@ pub fn add_to_list(tab: BrowserTab, beams: [Str]) {
 
 // What Morag's crew and Tam's are doing.
 pub fn painters(tab: BrowserTab) -> Text { read_text(tab, ".crew-morag small, .crew-tam small") }
+
+// Each row of the work list, with its beam and when that will be dry.
+pub fn rows(tab: BrowserTab) -> List<Text> {
+  tab.texts(css(".work-list :is(.name, .outlook)")).chunks(2).map(row => row.join(": "))
+}

@@ -32,6 +32,11 @@ const first_seed = 1892
 var journal = opening_journal()
 pub var current = @journal.replay() else panic("the opening journal was checked")
 
+// The game as it was at the last order or load. Only an order can change when a row will be dry,
+// and that's too slow to work out every hour, since it may take the rest of the game.
+var last_ordered = copy @current
+pub live dry_hours = outlook.dry_hours(@last_ordered)
+
 // How much of this hour has gone, from 0 to 1. The rules know only whole hours.
 pub var progress = 0.0
 
@@ -75,6 +80,7 @@ fn save() {
 fn carry_out(at: Int, order: Order? = none, list: ListChange? = none) {
   entry = Entry { hour: @current.hour, at, order, list }
   entry.apply(edit @current) catch _ { return }
+  @last_ordered = copy @current
   @journal.entries.push(entry)
   save()
 }
@@ -90,6 +96,7 @@ pub fn start_new_bridge() {
 
 fn start(seed: Seed) {
   @current = Game(seed)
+  @last_ordered = copy @current
   @journal = Journal { seed }
   @progress = 0.0
   @selected = none
@@ -117,7 +124,9 @@ pub fn recall(at: Int) { carry_out(at) }
 
 pub fn change_list(at: Int, change: ListChange) { carry_out(at, list: change) }
 
-pub fn toggle_listed(at: Int) { change_list(at, if @current.list.has(at) { :remove } else { :add }) }
+pub fn toggle_listed(at: Int) {
+  change_list(at, if @current.list.has(at) { :remove } else { :add })
+}
 
 // If another tab plays this bridge, this one stops and keeps up, or its next save would undo that.
 task follow_other_tabs {
@@ -127,6 +136,7 @@ task follow_other_tabs {
   if @journal.includes(saved) { return }
 
   @current = saved.replay() else return
+  @last_ordered = copy @current
   @journal = saved
   @progress = 0.0
   pause()

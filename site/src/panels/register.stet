@@ -42,7 +42,7 @@ pub view Register() {
   )
 
   <section class="panel register">
-    <h2 class="caption">"Every beam, under the worst of those four trains"</h2>
+    <h2 class="caption">"Every beam, under the worst of the next four trains"</h2>
     <data_table.Table table={@table} label="Beams" cards={false}>
       view cell(row, field) {
         match field {

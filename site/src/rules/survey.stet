@@ -47,7 +47,8 @@ pub fn loads(game: Game) -> List<Load> {
   })
 }
 
-// Of the beams that have no paint, no crew and no place on the list, the one that's nearest its limit.
+// Of the beams that have no paint, no crew and no place on the list, the one that's nearest its
+// limit.
 pub fn most_urgent(game: Game) -> Int? {
   found = loads(game)
   game.positions()

@@ -9,7 +9,7 @@ import ./sky
 import ./tags
 import ./workers
 
-pub view Scene() {
+pub view Scene(tag_scale: F64) {
   live light = sky.light_at(words.hour_of_day(session.current.hour))
   live weather = session.current.weather()
 
@@ -27,6 +27,6 @@ pub view Scene() {
     <scenery.Sea><workers.Crews/></scenery.Sea>
     <sky.Spray/>
     if @weather == :shower { <sky.Rain/> }
-    <tags.Tags/>
+    <tags.Tags scale={tag_scale}/>
   </svg>
 }

@@ -1,7 +1,10 @@
-// The figures that are pinned to beams. Each beam has room for one, and its load comes first.
+// The figures that are pinned to beams, and the marks of those that are listed. Each beam has room
+// for one figure, and its load comes first.
+import ../rules/frame { Point }
 import ../rules/survey { Band }
 import ../session { Lens }
 import ./layout
+import ./spots { mark_width, tag_height, tag_width }
 
 table shows_load(lens: Lens, band: Band) -> Bool {
   :load      | _                               => true
@@ -9,32 +12,61 @@ table shows_load(lens: Lens, band: Band) -> Bool {
   _          | _                               => false
 }
 
-pub view Tags() {
+fn has_load_tag(at: Int) -> Bool {
+  shows_load(session.lens, survey.band(session.loads[at].percent))
+}
+
+pub view Tags(scale: F64) {
+  live frame = session.current.design.frame
+  live wanted = session.current.positions()
+    .filter(at => has_load_tag(at) or session.handover?.extra_force_on(at) is not none)
+    .sorted_by(at => -session.loads[at].percent)
+  live placed = spots.of_tags(@frame, @wanted, session.work_list, scale)
+
   <g aria-hidden="true">
     for at, load in session.loads key at {
-      band = survey.band(load.percent)
-      if shows_load(session.lens, band) {
-        <Tag at={at} class="load-tag band-{band.name}">"{load.percent}%"</Tag>
+      spot = @placed.get(at) else continue
+      if has_load_tag(at) {
+        <Tag
+          at={at}
+          spot={spot}
+          scale={scale}
+          class="load-tag band-{survey.band(load.percent).name}"
+        >
+          "{load.percent}%"
+        </Tag>
       } else if session.handover?.extra_force_on(at) is some(extra) {
-        <Tag at={at} class="gain-tag">"+{extra}"</Tag>
+        <Tag at={at} spot={spot} scale={scale} class="gain-tag">"+{extra}"</Tag>
       }
+    }
+    for row, at in session.work_list key at {
+      <Pin
+        at={at}
+        spot={spots.of_mark(@frame, at, scale)}
+        scale={spots.mark_scale(scale)}
+        class="list-mark"
+      >
+        <circle r={mark_width / 2.0}/>
+        <text y="6">"{row + 1}"</text>
+      </Pin>
     }
   </g>
 }
 
-view Tag(at: Int, children: view(), ...g) {
-  live frame = session.current.design.frame
+view Tag(at: Int, spot: Point, scale: F64, children: view(), ...g) {
+  <Pin at={at} spot={spot} scale={scale} ...>
+    <rect x={-tag_width / 2.0} y={-tag_height / 2.0} width={tag_width} height={tag_height} rx="11"/>
+    <text y="5">children()</text>
+  </Pin>
+}
 
-  // Braces cross at their middles, so their tags go lower down.
-  live share = if @frame.members[at].is_brace { 0.28 } else { 0.55 }
-
+view Pin(at: Int, spot: Point, scale: F64, children: view(), ...g) {
   <g
     role="presentation"
-    transform={layout.move_to(layout.along(@frame, at, @share))}
+    transform="{layout.move_to(spot)} scale({scale.to_fixed(2)})"
     on.click={session.select(at)}
     ...
   >
-    <rect x="-23" y="-11" width="46" height="22" rx="11"/>
-    <text y="5">children()</text>
+    children()
   </g>
 }

@@ -5,6 +5,7 @@ import ../keys
 import ../rules/beam { replacement_hours }
 import ../rules/game { patience_hours, trains_per_spare }
 import ../rules/surface { paint_drying_hours, primer_drying_hours }
+import ../rules/work_list { most_listed }
 import ../session
 import ./forecast { WeatherKey }
 
@@ -56,7 +57,7 @@ view Chapters() {
         "Scrape, prime and paint, in that order. Primer is wet for {primer_drying_hours} hours "
         "and paint for {paint_drying_hours}, and rain washes either off. Paint stops all loss "
         "until the spray wears through it. A crew on the whole job waits for its primer to dry, so "
-        "you'll get more done by ordering one coat at a time."
+        "you'll get more done with the work list."
       </p>
     </section>
     <section>
@@ -65,6 +66,23 @@ view Chapters() {
         "Only a replacement brings back strength. It takes {replacement_hours} hours and a spare "
         "beam, and you earn a spare every {trains_per_spare} trains. After the first hour there's "
         "a gap, and the rest of the frame carries its load. The new beam still needs its coats."
+      </p>
+    </section>
+    <section>
+      <h3>"The work list"</h3>
+      <p>
+        "Add up to {most_listed} beams, and free painters take one coat at a time: priming first, "
+        "then painting, then scraping, and higher rows before lower. They never put on a coat "
+        "that rain would spoil. The picture marks each beam with its row, and it leaves the list "
+        "when fresh paint on it dries."
+      </p>
+    </section>
+    <section>
+      <h3>"Orders come first"</h3>
+      <p>
+        "A crew leaves list work if you give an order for its beam, or remove that beam. If you "
+        "need painters and none are free, you get the crew that's lower on the list. Half-done "
+        "scraping is lost. Moving a row, by its arrows or by dragging, interrupts nobody."
       </p>
     </section>
     <section class="wide">

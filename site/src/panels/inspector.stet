@@ -26,7 +26,8 @@ view Briefing() {
       <strong>"Pick a beam"</strong> " and read its load. The ugliest may be carrying the least."
     </li>
     <li>
-      <strong>"Send painters"</strong> " to scrape, prime and paint it. Rain spoils a wet coat."
+      <strong>"Add it to the work list,"</strong>
+      " and the painters will scrape, prime and paint it between the showers."
     </li>
     <li>
       <strong>"Send riveters"</strong> " when it's too thin to save. Paint puts no steel back."

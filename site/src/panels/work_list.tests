@@ -217,3 +217,11 @@ test "a closed bridge's list can't be changed, and the next game's is empty" {
   tab.click("Try it again")
   expect rows(tab).is_empty() and tab.count(css(".work-list")) == 1
 }
+
+test "the opening panel and How to play teach the list" {
+  tab = open_bridge()
+  expect tab.has_text(css(".inspector"), "Add it to the work list")
+  tab.click("How to play")
+  expect tab.has_text(css(".handbook"), "Add up to 12 beams")
+  expect tab.has_text(css(".handbook .keys"), "Add to list")
+}

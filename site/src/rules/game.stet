@@ -5,6 +5,7 @@
 import ./beam { Beam, suits }
 import ./crews { Activity, Crew, Order, Trade }
 import ./design { Design, Seed }
+import ./list_promises { beats_rain, before_taking, has_no_idlers, is_due }
 import ./loading
 import ./neglect
 import ./promises {
@@ -71,6 +72,17 @@ pub type Game {
     if beam.job is some(job) { (job.crew.trade == :riveters) == (job.order == :replace) }
   }
   claim @spares >= 0
+  // The list has at most 12 beams, and none of them twice.
+  claim @list.size <= 12 and every row, at in @list {
+    0 <= at < @beams.size and every higher in 0..row { @list[higher] != at }
+  }
+  // List work is one coat on a listed beam, in weather that will let it dry.
+  claim every at, beam in @beams {
+    if beam.job is some(job) and job.is_from_list {
+      @list.has(at) and is_due(job.order, beam.surface, @design.seed, @hour)
+    }
+  }
+  claim @line == :closed or has_no_idlers(@beams, @list, @design.seed, @hour)
   // A closed bridge never changes again, and a game never moves to another bridge.
   claim every method {
     if old @line == :closed { identical(self, old self) }
@@ -153,29 +165,40 @@ spec fn is_same_metal(before: [Beam], after: [Beam]) -> Bool {
   }
 }
 
-spec fn differs_only_at(at: Int, before: [Beam], after: [Beam]) -> Bool {
-  after.size == before.size and every i, beam in before { i == at or after[i] == beam }
+// Any other beam is as it was, unless it's listed and list work has begun or ended on it.
+spec fn differs_only_at(at: Int, before: [Beam], after: [Beam], list: [Int]) -> Bool {
+  after.size == before.size and every i, beam in before {
+    i == at
+      or after[i] == beam
+      or (list.has(i) and not beam.has_order() and not after[i].has_order())
+  }
 }
 
 // Sends a crew to a beam, or fails with a Refusal.
 pub fn Game.send(edit self, at: Int, order: Order) {
   spec has_crew = any crew: Crew {
-    crew.trade == order.trade and every beam in old @beams { beam.crew() != crew }
+    crew.trade == order.trade
+      and every beam in old @beams { beam.crew() != crew or beam.job?.is_from_list == true }
   }
 
-  spec is_wanted =
-    old @beams.get(at) is some(beam) and beam.job is none and suits(order, beam.surface)
+  spec is_wanted = old @beams.get(at) is some(beam)
+    and beam.job?.is_from_list != false
+    and suits(order, beam.surface)
   spec cost = if order == :replace { 1 } else { 0 }
 
-  // An order is refused only for a reason, and just when the page has disabled its button.
+  // An order is refused only for a reason, never for list work, and just when the page has disabled
+  // its button.
   claim succeeds == (old @line != :closed and is_wanted and has_crew and old @spares >= cost)
   claim succeeds == (old @refusal(at, order) is none)
   claim if fails { identical(self, old self) }
 
   // The job starts from nothing, and a replacement uses one spare.
-  claim differs_only_at(at, old @beams, @beams)
+  claim differs_only_at(at, old @beams, @beams, @list) and @list == old @list
   claim if succeeds {
-    @beams[at].job is some(job) and job.order == order and job.hours_worked == 0
+    @beams[at].job is some(job)
+      and job.order == order
+      and job.hours_worked == 0
+      and not job.is_from_list
   }
 
   claim if succeeds { @spares == old @spares - cost }
@@ -192,14 +215,20 @@ pub fn Game.can_recall(self, at: Int) -> Bool {
   claim result
     == (@line != :closed
       and @beams[at].job is some(job)
+      and not job.is_from_list
       and (job.order != :replace or job.hours_worked == 0))
 
   @line != :closed and @beams[at].has_order() and not @beams[at].is_cut_out()
 }
 
 pub fn Game.recall(edit self, at: Int) {
-  claim if old @can_recall(at) { @beams[at].job is none } else { identical(self, old self) }
-  claim differs_only_at(at, old @beams, @beams)
+  claim if old @can_recall(at) {
+    before_taking(@beams[at]).job is none
+  } else {
+    identical(self, old self)
+  }
+
+  claim differs_only_at(at, old @beams, @beams, @list) and @list == old @list
 
   // Riveters bring their spare back.
   claim if old @can_recall(at) {
@@ -221,6 +250,10 @@ pub fn Game.refusal_to_add(self, at: Int) -> ListRefusal? {
 
 pub fn Game.add_to_list(edit self, at: Int) {
   require 0 <= at < @beams.size
+  claim succeeds == (old @line != :closed and old @list.size < 12 and not (old @list).has(at))
+  claim if fails { identical(self, old self) } else { @list == old @list + [at] }
+  claim @spares == old @spares
+  claim every i, beam in old @beams { beam.job is none or @beams[i] == beam }
 
   if @refusal_to_add(at) is some(reason) { fail reason }
   @list.push(at)
@@ -228,6 +261,17 @@ pub fn Game.add_to_list(edit self, at: Int) {
 }
 
 pub fn Game.remove_from_list(edit self, at: Int) {
+  claim succeeds == (old @line != :closed and (old @list).has(at))
+  claim if fails { identical(self, old self) }
+  claim if succeeds {
+    every other: Int { @list.has(other) == (other != at and (old @list).has(other)) }
+  }
+
+  claim @spares == old @spares
+  claim every i, beam in old @beams {
+    beam.job is none or @beams[i] == beam or (i == at and beam.has_list_work())
+  }
+
   if @line == :closed { fail ListRefusal.closed }
   row = @list.find(at) else fail ListRefusal.not_listed
   @list.remove(row)
@@ -237,6 +281,13 @@ pub fn Game.remove_from_list(edit self, at: Int) {
 
 // The top row is 0.
 pub fn Game.move_in_list(edit self, at: Int, new_row: Int) {
+  claim succeeds == (old @line != :closed and (old @list).has(at) and 0 <= new_row < old @list.size)
+  claim if fails { identical(self, old self) } else { @list[new_row] == at }
+  claim every other: Int { @list.has(other) == (old @list).has(other) }
+
+  // Moving a row interrupts nobody.
+  claim @beams == old @beams and @spares == old @spares
+
   if @line == :closed { fail ListRefusal.closed }
   row = @list.find(at) else fail ListRefusal.not_listed
   if not (0 <= new_row < @list.size) { fail ListRefusal.no_such_row }
@@ -249,7 +300,7 @@ pub fn Game.advance(edit self) {
   spec is_open = old @line != :closed
   claim @beams.size == old @beams.size
   claim if is_open {
-    every i, before in old @beams { keeps_steel_rules(before, @beams[i]) }
+    every i, before in old @beams { keeps_steel_rules(before, before_taking(@beams[i])) }
   }
 
   claim every i, before in old @beams { keeps_coat_rules(before, @beams[i]) }
@@ -266,13 +317,41 @@ pub fn Game.advance(edit self) {
   }
 
   claim if is_open {
-    every i, before in old @beams { keeps_painter_rules(before, @beams[i], old @weather()) }
+    every i, before in old @beams {
+      keeps_painter_rules(before, before_taking(@beams[i]), old @weather())
+    }
+  }
+
+  // Rain never spoils a coat from the list. It goes on with time to dry, and a wet coat that has
+  // time to dry is still there an hour later, with time to dry, unless riveters have cut it out.
+  claim if is_open {
+    every i, before in old @beams {
+      if before.has_list_work() { beats_rain(@beams[i].surface, @design.seed, @hour) }
+    }
+  }
+
+  claim if is_open {
+    every i, before in old @beams {
+      if before.surface.is_wet() and beats_rain(before.surface, @design.seed, old @hour) {
+        beats_rain(@beams[i].surface, @design.seed, @hour)
+          and (before.is_being_replaced() or @beams[i].surface.coats() == before.surface.coats())
+      }
+    }
+  }
+
+  // A beam leaves the list just when wet paint on it dries.
+  claim every i, before in old @beams {
+    @list.has(i)
+      == ((old @list).has(i)
+        and not (before.surface is :wet_paint(_) and @beams[i].surface is :painted(_)))
   }
 
   // Whatever the rules of steel allow, a beam gets stronger only as its riveters finish.
   claim every i, before in old @beams {
     if @strengths[i] > (old @strengths)[i] {
-      before.is_cut_out() and @beams[i].job is none and @strengths[i] == @design.strengths[i]
+      before.is_cut_out()
+        and before_taking(@beams[i]).job is none
+        and @strengths[i] == @design.strengths[i]
     }
   }
 

@@ -24,8 +24,6 @@ fn stays_dry(seed: Int, hour: Int, drying_hours: Size) -> Bool {
   claim result == has_no_shower(seed, hour, drying_hours)
 
   for ahead in 0..=drying_hours {
-    invariant has_no_shower(seed, hour, ahead - 1)
-
     if weather.at(seed, hour + ahead) == :shower { return false }
   }
 

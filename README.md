@@ -19,7 +19,7 @@ Press **Start**, pick a beam, and add it to the work list or send a crew. You ca
 - **Peak load** colors each beam by how near it is to its limit, and **Live forces** shows the pulls and squeezes that follow a train across.
 - The cards under the forecast say whether each coming train can cross. If one is held for 12 hours, the bridge closes.
 
-While a train is held, the line under Replace gives the first of these that applies, supposing that no more orders are given:
+While a train is held, the line under Replace gives the first of these that applies, supposing no more orders or changes to the list:
 
 1. The train gets across before the bridge closes: "In by 21:00. The train can cross at 21:00". That may be before or after the beam is in. If another train would be held by the time that it's in, the line adds "A later train will have to wait". Either way it's green, and Replace is highlighted in place of Add to list.
 2. The bridge closes by the time that the beam would be in: "The bridge would still close at 04:00".
@@ -41,33 +41,40 @@ Orders by hand come first. A crew on list work leaves its beam if an order is fo
 
 Each row says when its paint will be dry, or "Not before the bridge closes", or "Rusted through" if it has no steel and no riveters. Every forecast counts what the list will do, supposing no more orders or changes to it, but the line under a button and a crew's "free at" speak of just the one job. "Pause when a crew finishes" doesn't pause for a crew that goes straight on to list work, and "Find the hardest-worked rust" skips listed beams.
 
-The list is saved with the game. Once the bridge has closed, it's neither shown nor changed.
+The picture marks each listed beam with its row. In a narrow window, the marks and tags are drawn larger, and the tags that fit are shown, from the highest load down. Zooming in brings back the rest.
+
+The list is saved with the game, and starting afresh empties it. Once the bridge has closed, it's neither shown nor changed.
 
 ## The rules, and what's proved
 
 These are proved of the code in site/src/rules, for every game, in calls that return. Each says where its proof stops.
 
 - **A train is held whenever the calculated forces would overload any beam,** and only then. Those forces are always the ones for that train and for the steel that's there now, and each is just the greatest pull or squeeze at any step of its crossing. The calculation at each step is only tested, and so is the choice of steps.
-- **Coats count only in the order of scraping, primer and paint.** A beam gains at most one in an hour, only from a crew with that order, and never on top of a wet one. Primer and paint don't go on in the rain, and are wet for three hours and two. Scraping takes two hours, and painters who aren't recalled leave just when their order has no work left.
+- **Coats count only in the order of scraping, primer and paint.** A beam gains at most one in an hour, only from a crew with that order, and never on top of a wet one. Primer and paint don't go on in the rain, and are wet for three hours and two. Scraping takes two hours, and as the hours pass, painters leave a job just when it has no work left.
 - **Paint stops further loss without restoring steel.** A beam that begins an hour with paint on it ends with just the same steel, unless riveters are replacing it. A rusty one loses all that the hour's spray can take, a new or scraped one half of that, and a primed one a quarter.
 - **A coat lasts.** Rain spoils only a wet one: primer goes back to rust, and paint to freshly dried primer. Unless the beam is replaced, scraped steel lasts 8 hours, primer 24, and dry paint until the spray has worn through all of it.
 - **Only a finished replacement brings back strength.** Strength is in proportion to steel. The beam has none from the end of the riveters' first hour to the end of their fifth, and then has all of a new one's. They can't be recalled once they've cut.
 - **A replacement uses one spare.** There are two at first, and one more for every eighth train. The only other way to gain one is to recall its riveters, and the stock is never negative.
-- **The bridge closes when a train has been held for 12 hours,** no sooner and no later. After that the game never changes, and no crew can be sent or recalled.
-- **No order changes the clock, the signal, the score or any beam's steel or coats.** This, and closing for good, also bind any method that's added to Game later.
-- An order is taken just when the bridge is open, the beam has no crew, the order suits its surface, and there's a free crew of that trade and any spare that it needs. No crew is on two beams at once.
+- **The bridge closes when a train has been held for 12 hours,** no sooner and no later. After that the game never changes, no crew can be sent or recalled, and the list can't be changed.
+- **No order or change to the list alters the clock, the signal, the score or any beam's steel or coats.** This, and closing for good, also bind any method that's added to Game later.
+- **Rain never spoils a coat that was taken from the list.** It's taken only when it has time to dry, and it stays on until it has, unless the beam is replaced.
+- **No painters are free while the list has a coat that they may take,** so long as the bridge is open. List work is always one coat, by painters, on a listed beam. Which crew takes which coat is only tested.
+- **A crew on list work never causes an order to be refused.** An order is taken just when the bridge is open, the beam has no other order, this one suits its surface, and there's a crew of that trade with no order and any spare that it needs. A refused order changes nothing, and a taken one disturbs no other order. No crew is on two beams at once. Which crew leaves its list work is only tested.
+- The list holds at most 12 beams, each once, and a new one goes last. A beam leaves just when it's removed or wet paint on it dries. Adding or moving a row interrupts nobody, and removing one interrupts only list work on that beam. That the other rows keep their order is only tested.
 - No beam is said to hand over a negative load, or to take up its own. How much it hands over, and to which beams, is only tested.
-- If a replacement's outlook gives a held train an hour to cross, that train is on the bridge at that hour, so long as no more orders are given. That it's worked out for the right order, and the rest of the line under Replace, is only tested, by playing on and comparing.
+- If a replacement's outlook gives a held train an hour to cross, that train is on the bridge at that hour, so long as no more orders are given and the list isn't changed. That it's worked out for the right order, and the rest of the line under Replace, is only tested, by playing on and comparing.
 - The score goes up by one for each crossing, and in no other way. A crossing takes an hour, and the next train is due two hours after it.
 - Saving a game keeps it and those of the last seven other bridges. A bridge that's only been looked at takes no game's place. The search for a new bridge never picks one that has a saved game. That it finds one, and that the page uses these answers and the browser stores them, is only tested.
 
 The rest is only tested:
 
 - **The forces, and how the load is shared.** Small frames are compared with answers worked out by hand. Generated bridges are compared, beam by beam, with a slow model that uses another method and none of the solver's code (least_work.tests). That's done on corroded bridges, through whole games, and with any beams missing, whether the frame stands, barely stands or would fall. They have to agree to 0.01 kN before rounding. Both take the bridge to be the same ideal truss.
-- **The generated bridges, trains and weather,** the forecasts, and that painting by load beats painting by looks.
+- **Who does what on the work list.** Whole games of random orders and changes are compared, after each one, with a slow model (foreman.tests).
+- **The forecasts,** including the rows of the list, by playing on and comparing.
+- **The generated bridges, trains and weather,** and that painting by load beats painting by looks.
 - **Loading a game, the record, two tabs at once, a browser whose storage is full, and all that the page shows.**
 
-Nothing is proved never to panic. It's checked at run time that an order names a beam that exists, that a new game's beams fit its design, and that the solver's answers are numbers.
+Nothing is proved never to panic. It's checked at run time that an order or an addition to the list names a beam that exists, that a new game's beams fit its design, and that the solver's answers are numbers.
 
 ## Where the brief was silent
 
@@ -75,6 +82,7 @@ Nothing is proved never to panic. It's checked at run time that an order names a
 - A hold may last 12 hours. Only the forces hold a train, so it may cross a gap in the deck.
 - Rain washes off a wet coat, and washed-off primer leaves rust. Scraped steel rusts over in 8 hours, and primer in 24. A new beam needs all three coats.
 - A coat that's out of order can't be ordered. But painters take an order on a beam that has rusted through, though it can do no good.
+- Paint that would dry just as the bridge closes is "Not before the bridge closes", and no crew takes list work in that hour. A crew finishes its coat from the list even if the beam rusts through meanwhile.
 - Trains get heavier and gales more frequent, so every bridge closes in the end.
 - The bridge is a flat, pin-jointed truss. A beam has the same limit pulled or squeezed, with no buckling. The sag in the picture is exaggerated.
 - Forces are rounded to the nearest kilonewton, and an exact half goes down. A load that's handed over or taken up is the difference between two such figures: what a beam must bear now, and what it would if the picked beam were new.
@@ -84,14 +92,15 @@ Nothing is proved never to panic. It's checked at run time that an order names a
 
 - There's no list of saved games, so only a bridge's number leads back to one. A ninth game drops the oldest without asking, even if it's open.
 - A tab never forces a save that the browser's storage refused. If another tab has saved since, it shows a notice and saves nothing more until it's reloaded, which loses its unsaved play.
-- A saved recall that doesn't fit is skipped. A game with any other order that doesn't fit starts afresh.
+- A saved recall that doesn't fit is skipped. A game with any other order or change to the list that doesn't fit starts afresh.
+- A page from before the work list reads changes to the list as recalls, and drops them when it saves. So reload any tab that has been open since then.
 
 ## The code
 
-- site/src/rules has the game, with no vars or views. Start with game.stet, beam.stet and statics.stet. promises.stet says what an hour may do to a beam, for the claims.
+- site/src/rules has the game, with no vars or views. Start with game.stet, beam.stet, work_list.stet and statics.stet. For the claims, promises.stet says what an hour may do to a beam, and list_promises.stet what the list may do.
 - site/src/session.stet has the game in play and its clock.
 - site/src/picture draws the SVG, and site/src/panels has the HTML around it.
 
-A game is saved as its orders, and played again on loading. So a change to the rules or the generator changes saved games.
+A game is saved as its orders and changes to the list, and played again on loading. So a change to the rules or the generator changes saved games.
 
-The page uses Stet's look, icons, data table, zoomable, dialog, tabs, toasts, tooltips and shortcuts. The forecast, the crews and the coming trains are short lists in a fixed order, so they don't use the data table.
+The page uses Stet's look, icons, data table, sortable, zoomable, dialog, tabs, toasts, tooltips and shortcuts. The forecast, the crews and the coming trains are short lists in a fixed order, so they don't use the data table. Nor does the work list, whose order is the player's own.

@@ -34,3 +34,11 @@ test "L lists a beam or removes it, and F skips the beams that are listed" {
   tab.press("l")
   expect read_text(tab, ".roster small button") == "Deck 3 | Brace 4b"
 }
+
+test "holding L down doesn't take the beam off the list again" {
+  tab = open_bridge()
+  tab.press("f")
+  tab.key_down("l")
+  tab.key_repeat("l")
+  expect read_text(tab, "#listing") == "Remove from list"
+}

@@ -15,6 +15,7 @@ Press **Start**, pick a beam, and add it to the work list or send a crew. You ca
 
 - **Add to list** leaves a beam's coats to the painters, who fit them around the showers.
 - **Scrape**, **Prime** and **Paint** order one coat. **Whole job** orders all that are left, but its crew stands idle while the primer dries. The line under each button says when the work will be done, or that rain will spoil it or the bridge will close first.
+- **Touch up** takes Whole job's place on a beam with dry paint, and freshens it before it wears through.
 - **Replace** uses a spare beam and takes five hours. For four of them there's a gap in the bridge.
 - **Peak load** colors each beam by how near it is to its limit, and **Live forces** shows the pulls and squeezes that follow a train across.
 - The cards under the forecast say whether each coming train can cross. If one is held for 12 hours, the bridge closes.
@@ -44,6 +45,14 @@ Each row says when its paint will be dry, or "Not before the bridge closes", or 
 The picture marks each listed beam with its row. In a narrow window, the marks and tags are drawn larger, and the tags that fit are shown, from the highest load down. Zooming in brings back the rest.
 
 The list is saved with the game, and starting afresh empties it. Once the bridge has closed, it's neither shown nor changed.
+
+## Touching up
+
+**Touch up** (key T) is an order by hand for a beam with dry paint, however much is left. It takes a painting crew three hours of work, and then the beam has 100% of its paint, with no drying time. Work stops in a shower and goes on afterwards, and Recall loses the hours worked. Painters never take a touch-up from the work list, and a listed beam that's touched up stays listed.
+
+Until the job is done, the paint wears as usual. **If it wears through first, the beam rusts and the crew leaves,** since paint never goes on rust. The line under the button warns of that, and a notice says when it has happened. Paint that's there at the start of the last hour of work is enough.
+
+The table of beams says how much dry paint is left, as in "Paint 32%". Sorting it by Surface puts painted beams in order of that figure.
 
 ## The rules, and what's proved
 

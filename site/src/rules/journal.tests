@@ -99,3 +99,32 @@ test "a bridge of each form ends as it always has" {
     expect (game.hour, game.carried, game.strengths.sum()) == ending
   }
 }
+
+// A whole game of list work, recalls and every order but a touch-up, as a saved journal.
+fn without_touch_ups(seed: Seed) -> Journal {
+  orders: List<Order?> = [:scrape, :prime, :paint, :all_coats, :replace, none]
+  var game = Game(seed), rng = random.new(seed), entries = List<Entry>()
+  while game.line != :closed {
+    at = rng.below(game.beams.size)
+    by_hand = Entry { hour: game.hour, at, order: orders[rng.below(orders.size)] }
+    entry = if rng.below(12) == 0 { Entry { ..by_hand, order: none, list: :add } } else { by_hand }
+    entry.apply(edit game) catch _ { continue }
+    entries.push(entry)
+    game.advance()
+  }
+
+  Journal { seed, hour: game.hour, entries }
+}
+
+// These figures are what the code gave before there were touch-ups.
+test "a busy game with no touch-up ends as it always has" {
+  (seed, ending) = each(
+    (1, (158, 43, 221_241, 18)),
+    (2, (123, 35, 118_286, 22)),
+    (3, (71, 19, 117_059, 20)),
+    (4, (109, 31, 92_901, 26)),
+  )
+  game = without_touch_ups(Seed(seed)).replay() else panic("its orders were all taken")
+  painted = game.beams.count(beam => beam.surface.has_paint())
+  expect (game.hour, game.carried, game.strengths.sum(), painted) == ending
+}

@@ -59,9 +59,11 @@ pub fn outcome(expected: Outcome, game: Game) -> Text {
   match expected {
     :scraped(hour) => "Scraped by {clock(hour)}"
     :dry(hour) => "Dry by {clock(hour)}"
+    :touched_up(hour) => "Touched up by {clock(hour)}"
     :washed_off(hour, :prime) => "Rain at {clock(hour)} will wash off the primer"
     :washed_off(hour, _) => "Rain at {clock(hour)} will wash off the paint"
     :rusted_over(hour) => "It will rust over at {clock(hour)}, while rain stops work"
+    :worn_through(hour) => "It will rust over at {clock(hour)}, before the work is done"
     :replaced(hour, false) => "In by {clock(hour)}. Trains can still cross"
     :replaced(hour, true) => "In by {clock(hour)}. A train will have to wait"
     :frees_train(hour, crossing_hour, holds_later_train) => {

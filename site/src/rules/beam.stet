@@ -3,7 +3,7 @@ import ./crews { Activity, Crew, Job, Order }
 import ./promises {
   keeps_coat_rules, keeps_painter_rules, keeps_rust_rules, keeps_steel_rules, keeps_surface_rules,
 }
-import ./surface { Surface }
+import ./surface { Surface, paint_life }
 import ./weather { Weather }
 
 // Steel is counted in hundredths of a percent of a new beam's.
@@ -12,6 +12,8 @@ pub type Steel = Int where 0 <= it <= full_steel
 
 // Riveters rig for the first hour. Then they cut the old beam out, and it's missing for the rest.
 pub const replacement_hours = 5
+
+pub const touch_up_hours = 3
 
 pub type Beam { pub readonly steel: Steel, pub readonly surface: Surface, pub readonly job: Job? }
   // A beam that has been cut out has no steel.
@@ -50,6 +52,10 @@ pub fn Beam.activity(self, weather: Weather) -> Activity? {
     return if @is_cut_out() { :riveting } else { :rigging }
   }
 
+  if job.order == :touch_up {
+    return if weather == :shower { :sheltering } else { :touching_up }
+  }
+
   match @surface.next_coat() {
     none => :waiting
     some(:scrape) => :scraping
@@ -67,12 +73,14 @@ pub fn suits(order: Order, surface: Surface) -> Bool {
     :paint => surface is :primed(_)
     :all_coats => surface is not :wet_paint(_) | :painted(_)
     :replace => true
+    :touch_up => surface is :painted(_)
   }
 
   match order {
     :scrape | :prime | :paint => order.coat == surface.next_coat()
     :all_coats => not surface.has_paint()
     :replace => true
+    :touch_up => surface.has_dry_paint()
   }
 }
 
@@ -108,7 +116,12 @@ pub fn Beam.after_hour(self, exposure: u8, weather: Weather) -> Beam {
   job = @job else return weathered
   if job.order == :replace { return after_riveting(job) }
 
-  var worked = after_coating(weathered, @surface, job, weather)
+  var worked = if job.order == :touch_up {
+    after_touching_up(weathered, @surface, job, weather)
+  } else {
+    after_coating(weathered, @surface, job, weather)
+  }
+
   if not suits(job.order, worked.surface) { worked.dismiss() }
   worked
 }
@@ -132,4 +145,16 @@ fn after_coating(beam: Beam, found: Surface, job: Job, weather: Weather) -> Beam
   if hours_worked < coat.hours { return Beam { ..beam, job: Job { ..job, hours_worked } } }
 
   Beam { ..beam, surface: found.coated(coat), job: Job { ..job, hours_worked: 0 } }
+}
+
+// Here too they go by what they `found`, so paint that lasts into their final hour is saved.
+fn after_touching_up(beam: Beam, found: Surface, job: Job, weather: Weather) -> Beam {
+  proved require job.order == :touch_up
+
+  if not found.has_dry_paint() or weather == :shower { return beam }
+
+  hours_worked = job.hours_worked + 1
+  if hours_worked < touch_up_hours { return Beam { ..beam, job: Job { ..job, hours_worked } } }
+
+  Beam(beam.steel, :painted(paint_life))
 }

@@ -66,3 +66,22 @@ test "a beam is missing while it's replaced, and the new one needs all three coa
 
   expect after(replacing, 5) == Beam(10_000, :mill_scale)
 }
+
+test "a touch-up takes three hours, while the old paint wears, and needs no drying" {
+  (weather, wear) = each((Weather.fair, 20), (Weather.gale, 60))
+  touching_up = ordered(:painted(1000), :touch_up)
+  expect after(touching_up, 2, weather: weather).surface == :painted(1000 - 2 * u16(wear))
+  expect after(touching_up, 3, weather: weather) == Beam(8000, :painted(3000))
+}
+
+test "a touch-up stops in a shower, and goes on from where it was" {
+  sheltering = after(after(ordered(:painted(1000), :touch_up), 2), 3, weather: :shower)
+  expect sheltering.surface == :painted(840) and sheltering.activity(:shower) == :sheltering
+  expect after(sheltering, 1) == Beam(8000, :painted(3000))
+}
+
+test "a touch-up is lost if the paint wears through before its last hour" {
+  expect after(ordered(:painted(41), :touch_up), 3) == Beam(8000, :painted(3000))
+  expect after(ordered(:painted(40), :touch_up), 2) == Beam(8000, :rusty)
+  expect after(ordered(:painted(40), :touch_up), 3) == Beam(7980, :rusty)
+}

@@ -16,9 +16,10 @@ pub table Order | label: Str  | trade: Trade | coat: Coat? {
   paint         | "Paint"     | :painters    | :paint
   all_coats     | "Whole job" | :painters    | none
   replace       | "Replace"   | :riveters    | none
+  touch_up      | "Touch up"  | :painters    | none
 }
 
-// `hours_worked` counts toward the coat or the replacement that's under way.
+// `hours_worked` counts toward the coat, the touch-up or the replacement that's under way.
 pub data Job { crew: Crew, order: Order, hours_worked: Size = 0, is_from_list: Bool = false }
 
 // What a crew is doing in this hour. Each label reads on into a beam's name.
@@ -26,6 +27,7 @@ pub table Activity | label: Str           | is_work: Bool {
   scraping         | "Scraping"           | true
   priming          | "Priming"            | true
   painting         | "Painting"           | true
+  touching_up      | "Touching up"        | true
   waiting          | "Primer drying on"   | false
   sheltering       | "Rain stops work on" | false
   rigging          | "Rigging"            | true

@@ -60,12 +60,15 @@ fn beams_at_hour(game: Game, hour: Int) -> List<Beam> {
 }
 
 // How a job turns out, and at what hour. While a train is held, a replacement that's in before the
-// closing gives `frees_train` or `still_held`.
+// closing gives `frees_train` or `still_held`. Work that's lost to rust is `rusted_over` if rain
+// has stopped it, and a touch-up can also be `worn_through` while its crew is working.
 pub type Outcome =
   | scraped(hour: Int)
   | dry(hour: Int)
+  | touched_up(hour: Int)
   | washed_off(hour: Int, coat: Coat)
   | rusted_over(hour: Int)
+  | worn_through(hour: Int)
   | replaced(hour: Int, holds_train: Bool)
   | frees_train(hour: Int, crossing_hour: Int, holds_later_train: Bool)
   | still_held(hour: Int, worst: Int)
@@ -74,6 +77,7 @@ pub type Outcome =
 pub fn Outcome.is_setback(self) -> Bool {
   self is :washed_off(_, _)
     | :rusted_over(_)
+    | :worn_through(_)
     | :replaced(_, true)
     | :still_held(_, _)
     | :too_late(_)
@@ -107,7 +111,7 @@ fn of_replacing(start: Game) -> Outcome {
 
 fn of_painting(take game: Game, at: Int) -> Outcome {
   loop {
-    before = game.beams[at]
+    (before, activity) = (game.beams[at], game.activity(at))
     game.advance()
     if game.line == :closed { return :too_late(game.hour) }
 
@@ -116,11 +120,13 @@ fn of_painting(take game: Game, at: Int) -> Outcome {
       return match before.surface {
         :wet_primer(_) => :washed_off(hour - 1, :prime)
         :wet_paint(_) => :washed_off(hour - 1, :paint)
+        _ if activity == :touching_up => :worn_through(hour)
         else => :rusted_over(hour)
       }
     }
 
     if not after.has_order() and not after.surface.is_wet() {
+      if activity == :touching_up { return :touched_up(hour) }
       return if after.surface is :bare(_) { :scraped(hour) } else { :dry(hour) }
     }
   }

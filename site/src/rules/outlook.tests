@@ -28,6 +28,25 @@ test "bare steel can rust over while its crew waits for a shower to pass" {
   expect of_order(game, 0, :prime) == :rusted_over(13)
 }
 
+// Random games seldom order a touch-up in the paint's last hours, so this tries them all.
+test "a touch-up on the last of the paint turns out as its outlook said, in any weather" {
+  (start, at) = (sound(), 0)
+  exposure = u16(start.design.exposures[at])
+  var kinds = Set<Outcome>()
+  for hours_of_paint in u16(1)..=20 {
+    var game = sound_except("Deck 1", Beam(9000, :painted(hours_of_paint * exposure)))
+    while of_order(game, at, :touch_up) is some(outcome) {
+      var ordered = copy game
+      ordered.send(at, :touch_up)
+      expect comes_true(ordered, at, outcome)
+      kinds.add(outcome)
+      game.advance()
+    }
+  }
+
+  expect kinds.has(:touched_up(15)) and kinds.has(:rusted_over(13)) and kinds.has(:worn_through(1))
+}
+
 test "a replacement's outlook says whether trains can cross the gap" {
   expect of_order(sound(), find(sound(), "Brace 5a"), :replace) == :replaced(5, false)
   expect of_order(sound(), find(sound(), "Top 1"), :replace) == :replaced(5, true)
@@ -115,6 +134,7 @@ fn comes_true(take game: Game, at: Int, outcome: Outcome) -> Bool {
     :washed_off(hour, _) => hour + 1
     :scraped(hour) | :dry(hour) | :rusted_over(hour) | :replaced(hour, _) | :too_late(hour) => hour
     :frees_train(hour, _, _) | :still_held(hour, _) => hour
+    :touched_up(hour) | :worn_through(hour) => hour
   }
 
   (train, is_in_hold, crossing) = (game.carried, game.line is :held(_), next_crossing(copy game))
@@ -129,6 +149,7 @@ fn comes_true(take game: Game, at: Int, outcome: Outcome) -> Bool {
   if game.hour != end or (game.line == :closed) != (outcome is :too_late(_)) { return false }
 
   is_just_in = before.is_cut_out() and game.beams[at].steel == 10_000
+  has_rained = game.weather(hours_ahead: -1) == :shower
   match outcome {
     :too_late(_) => before.has_order() or was.is_wet()
     :replaced(_, holds_train) => is_just_in and not is_in_hold and held.is_empty() != holds_train
@@ -141,7 +162,11 @@ fn comes_true(take game: Game, at: Int, outcome: Outcome) -> Bool {
     :scraped(_) => was.coats() == 0 and now is :bare(_)
     :dry(_) => was.is_wet() and not now.is_wet() and now.coats() == was.coats()
     :washed_off(_, coat) => was.is_wet() and now.coats() < was.coats() == coat.place
-    :rusted_over(_) => was != :rusty and now == :rusty
+    :rusted_over(_) => was != :rusty and now == :rusty and has_rained
+    :touched_up(_) =>
+      before.has_order() and now == :painted(3000) and not game.beams[at].has_order()
+    :worn_through(_) =>
+      before.has_order() and was is :painted(_) and now == :rusty and not has_rained
   }
 }
 

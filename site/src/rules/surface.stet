@@ -40,6 +40,8 @@ pub fn Surface.is_wet(self) -> Bool { self is :wet_primer(_) | :wet_paint(_) }
 
 pub fn Surface.has_paint(self) -> Bool { self is :wet_paint(_) | :painted(_) }
 
+pub fn Surface.has_dry_paint(self) -> Bool { self is :painted(_) }
+
 // The one coat that can go on now, if any can.
 pub fn Surface.next_coat(self) -> Coat? {
   match self {

@@ -11,6 +11,7 @@ pub const commands: List<Command<Action>> = [
   Command { id: :find_urgent, label: "Find the hardest-worked rust", keys: "f" },
   Command { id: :toggle_listed, label: "Add to list, or remove from it", keys: "l" },
   Command { id: :send(:all_coats), label: "Whole job", keys: "w" },
+  Command { id: :send(:touch_up), label: "Touch up", keys: "t" },
   Command { id: :send(:scrape), label: "Scrape", keys: "1" },
   Command { id: :send(:prime), label: "Prime", keys: "2" },
   Command { id: :send(:paint), label: "Paint", keys: "3" },

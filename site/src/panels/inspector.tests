@@ -46,7 +46,7 @@ test "coats can be ordered only in turn, and paint keeps the steel that's left" 
 
   // Since it dried, six fair hours and two wet ones have worn 10 × 21 from the paint's 3,000.
   expect read_text(tab, "#condition") == "Losing no steel. 93% of its paint is left."
-  expect open_orders(tab) == "Add to list | Replace"
+  expect open_orders(tab) == "Add to list | Touch up | Replace"
   expect tab.count(css("[aria-label='Post 1'] .look-paint")) == 1
 }
 

@@ -11,7 +11,9 @@ const single_coats: List<Order> = [:scrape, :prime, :paint]
 pub view Orders(at: Int) {
   live coats = session.current.beams[at].surface.coats()
   live next_coat = single_coats.get(@coats) else :paint
-  live whole_job = outlook.of_order(session.current, at, :all_coats)
+  live has_dry_paint = session.current.beams[at].surface.has_dry_paint()
+  live whole_order: Order = if @has_dry_paint { :touch_up } else { :all_coats }
+  live whole_job = outlook.of_order(session.current, at, @whole_order)
   live one_coat = outlook.of_order(session.current, at, @next_coat)
   live replacement = outlook.of_order(session.current, at, :replace)
   live frees_train = @replacement is some(:frees_train(_, _, _))
@@ -19,10 +21,10 @@ pub view Orders(at: Int) {
   <div class="orders">
     <div id="listing"><ListButton at={at} class.primary={not @frees_train}/></div>
     <div id="whole-job">
-      <OrderButton at={at} order={:all_coats}>
+      <OrderButton at={at} order={@whole_order}>
         <Icon name={icons.paint_roller}/>
       </OrderButton>
-      <Prospect at={at} order={:all_coats} outcome={@whole_job}/>
+      <Prospect at={at} order={@whole_order} outcome={@whole_job}/>
     </div>
     <div id="one-coat">
       <div class="coats">

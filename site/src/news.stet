@@ -7,6 +7,10 @@ import ./rules/surface { Surface }
 pub fn setbacks(before: Game, after: Game) -> List<Text> {
   before.positions().filter_map(at => {
     if before.beams[at].is_being_replaced() { return none }
+    if before.beams[at].job?.order == :touch_up and after.beams[at].surface == :rusty {
+      return "{after.name_of(at)} rusted over before it was touched up."
+    }
+
     setback(before.beams[at].surface, after.beams[at].surface, after.name_of(at))
   })
 }

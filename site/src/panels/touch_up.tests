@@ -62,7 +62,7 @@ test "a shower stops a touch-up, and the picture shows when its crew is at work"
 
   expect has_paint_left(tab, 73)
   play_until(tab, "21:00")
-  expect has_paint_left(tab, 100)
+  expect has_paint_left(tab, 100) and tab.count(css(".toast")) == 0
 }
 
 test "a recall loses the hours of a touch-up, and T orders it again" {
@@ -151,4 +151,6 @@ test "Touch up warns if the paint will wear through first, and then it does" {
   expect morag(tab) == "Touching up {beam} · free at {time}"
   play_until(tab, time)
   expect morag(tab) == "Ready for orders" and offer(tab).starts_with("Whole job")
+  expect tab.count(css(".toast")) == 1
+  expect tab.is_visible("{beam} rusted over before it was touched up.")
 }

@@ -3,7 +3,7 @@ import ./rules/beam { Beam }
 import ./rules/crews { Order }
 import ./rules/game { Game, Refusal, trains_per_spare }
 import ./rules/outlook { Outcome }
-import ./rules/surface { Surface, paint_life }
+import ./rules/surface { Surface, paint_percent }
 import ./rules/survey
 
 const first_hour_of_day = 6
@@ -35,8 +35,7 @@ pub fn condition(beam: Beam, exposure: u8) -> Text {
     :wet_primer(left) => "The primer is wet for {hours(left)} more."
     :primed(left) => "Primed. It rusts over in {hours(left)} unless it's painted."
     :wet_paint(left) => "The paint is wet for {hours(left)} more."
-    :painted(life) =>
-      "Losing no steel. {(Int(life) * 100).ceil_div(paint_life)}% of its paint is left."
+    :painted(life) => "Losing no steel. {paint_percent(life)}% of its paint is left."
   }
 }
 

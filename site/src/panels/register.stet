@@ -2,20 +2,42 @@
 import fields
 import extra/data_table { column }
 import ../picture/girder { Look }
+import ../rules/surface { paint_percent }
 import ../rules/survey
 import ../session
 import ../words
 import ./beam_link { BeamLink }
 
-data Row { at: Int, name: Text, look: Look, steel: Int, daily_loss: F64, load: Int }
+// The Surface column sorts by `surface_key`: by look, and then by how much dry paint is left.
+data Row {
+  at: Int,
+  name: Text,
+  look: Look,
+  paint: Int?,
+  surface_key: Text,
+  steel: Int,
+  daily_loss: F64,
+  load: Int,
+}
+
 Row is fields.Fields
 
 fn row_for(at: Int) -> Row {
   beam = session.current.beams[at]
+  look = girder.look_of(beam)
+  paint = if look == :paint and beam.surface is :painted(life) {
+    some(paint_percent(life))
+  } else {
+    none
+  }
+
   Row {
     at,
     name: session.current.name_of(at),
-    look: girder.look_of(beam),
+    look,
+    paint,
+    // Wet paint is as good as new.
+    surface_key: "{Int(look)} {(paint else 100).zero_pad(3)}",
     steel: beam.steel_percent(),
     daily_loss: beam.daily_loss(session.current.design.exposures[at]),
     load: session.loads[at].percent,
@@ -27,7 +49,7 @@ pub view Register() {
   live rows = session.current.positions().map(row_for)
   live columns = [
     column("name", "Beam"),
-    column("look", "Surface"),
+    column("surface_key", "Surface"),
     column("load", "Load", numeric: true),
     column("steel", "Steel", numeric: true),
     column("daily_loss", "Loss a day", numeric: true),
@@ -47,7 +69,13 @@ pub view Register() {
       view cell(row, field) {
         match field {
           "name" => <BeamLink at={row.at}/>
-          "look" => <span class="swatch look-{row.look.name}">{row.look.label}</span>
+          "surface_key" => <span class="swatch look-{row.look.name}">
+            if row.paint is some(percent) {
+              "{row.look.label} {percent}%"
+            } else {
+              {row.look.label}
+            }
+          </span>
           "steel" => "{row.steel}%"
           "daily_loss" => "{row.daily_loss.to_fixed(1)}%"
           else => <strong class="band-{survey.band(row.load).name}">{words.load(row.load)}</strong>

@@ -17,6 +17,9 @@ pub const primed_hours = 24
 // This much spray wears a coat of paint away.
 pub const paint_life = 3000
 
+// How much dry paint is left. It rounds up, so that no painted beam reads 0%.
+pub fn paint_percent(life: u16) -> Int { (Int(life) * 100).ceil_div(paint_life) }
+
 pub type Surface =
   | rusty
   | mill_scale

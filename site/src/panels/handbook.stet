@@ -2,7 +2,7 @@
 import widgets/dialog
 import widgets/shortcuts
 import ../keys
-import ../rules/beam { replacement_hours }
+import ../rules/beam { replacement_hours, touch_up_hours }
 import ../rules/game { patience_hours, trains_per_spare }
 import ../rules/surface { paint_drying_hours, primer_drying_hours }
 import ../rules/work_list { most_listed }
@@ -83,6 +83,14 @@ view Chapters() {
         "A crew leaves list work if you give an order for its beam, or remove that beam. If you "
         "need painters and none are free, you get the crew that's lower on the list. Half-done "
         "scraping is lost. Moving a row, by its arrows or by dragging, interrupts nobody."
+      </p>
+    </section>
+    <section class="wide">
+      <h3>"Touching up"</h3>
+      <p>
+        "The table of beams says how much dry paint is left. Touch up, or T, brings it back to "
+        "100% in {touch_up_hours} hours of work, with no drying time. Work stops in a shower, and "
+        "it's lost if the old paint wears through first. Painters never take it from the work list."
       </p>
     </section>
     <section class="wide">

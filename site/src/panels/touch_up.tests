@@ -154,3 +154,10 @@ test "Touch up warns if the paint will wear through first, and then it does" {
   expect tab.count(css(".toast")) == 1
   expect tab.is_visible("{beam} rusted over before it was touched up.")
 }
+
+test "How to play teaches touching up, with its key" {
+  tab = open_bridge()
+  tab.click("How to play")
+  expect tab.has_text(css(".handbook"), "Touch up, or T, brings it back to 100% in 3 hours")
+  expect tab.has_text(css(".handbook .keys"), "Touch up")
+}

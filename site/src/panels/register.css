@@ -6,4 +6,5 @@ strong { color: var(--tint) }
 
 @media (width < 30rem) {
   .register :global(:is(th, td):last-child) { display: none }
+  .register :global(:is(th, td):not(:first-child)) { padding-inline-start: 0 }
 }

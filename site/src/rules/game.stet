@@ -71,6 +71,12 @@ pub type Game {
   claim every beam in @beams {
     if beam.job is some(job) { (job.crew.trade == :riveters) == (job.order == :replace) }
   }
+  // A touch-up is only ever ordered by hand, and its crew is only ever on dry paint.
+  claim every beam in @beams {
+    if beam.job is some(job) and job.order == :touch_up {
+      not job.is_from_list and beam.surface is :painted(_)
+    }
+  }
   claim @spares >= 0
   // The list has at most 12 beams, and none of them twice.
   claim @list.size <= 12 and every row, at in @list {

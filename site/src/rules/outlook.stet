@@ -109,8 +109,14 @@ fn of_replacing(start: Game) -> Outcome {
   }
 }
 
-fn of_painting(take game: Game, at: Int) -> Outcome {
+fn of_painting(start: Game, at: Int) -> Outcome {
+  // A beam that's promised a touch-up has all of its paint at that hour, on an open bridge.
+  claim if result is :touched_up(hour) { has_fresh_paint_at(start, at, hour) }
+
+  var game = copy start
   loop {
+    invariant game.hour >= start.hour and identical(game, played(start, game.hour - start.hour))
+
     (before, activity) = (game.beams[at], game.activity(at))
     game.advance()
     if game.line == :closed { return :too_late(game.hour) }
@@ -192,4 +198,9 @@ spec fn played(game: Game, hours: Int) -> Game {
 spec fn crosses_at(game: Game, hour: Int) -> Bool {
   later = played(game, hour - game.hour)
   later.hour == hour and later.line == :crossing and later.carried == game.carried
+}
+
+spec fn has_fresh_paint_at(game: Game, at: Int, hour: Int) -> Bool {
+  later = played(game, hour - game.hour)
+  later.hour == hour and later.line != :closed and later.beams.get(at)?.surface == :painted(3000)
 }

@@ -37,14 +37,15 @@ pub spec fn keeps_surface_rules(before: Beam, after: Beam, exposure: u8, sky: We
   has_aged(before.surface, after.surface, salt(exposure, sky), sky == :shower)
 }
 
-// The coat that a beam's crew finishes in this hour. Scraping takes two hours in any weather, and
-// each of the others takes one without rain.
+// The coat that a beam's crew finishes in this hour. Scraping takes two hours in any weather.
+// Primer and paint each take one without rain, and a touch-up takes three.
 spec fn fresh_coat(beam: Beam, sky: Weather) -> Surface? {
   job = try beam.job
   match (beam.surface, job.order) {
     (:rusty | :mill_scale, :scrape | :all_coats) if job.hours_worked > 0 => :bare(8)
     (:bare(_), :prime | :all_coats) if sky != :shower => :wet_primer(3)
     (:primed(_), :paint | :all_coats) if sky != :shower => :wet_paint(2)
+    (:painted(_), :touch_up) if sky != :shower and job.hours_worked >= 2 => :painted(3000)
     else => none
   }
 }
@@ -66,17 +67,20 @@ spec fn has_aged(before: Surface, after: Surface, wear: Int, is_raining: Bool) -
   }
 }
 
-// Painters stay just as long as their order has work left, and an hour of scraping counts once.
+// Painters stay just as long as their order has work left, and an hour of scraping or of touching
+// up counts once.
 pub spec fn keeps_painter_rules(before: Beam, after: Beam, sky: Weather) -> Bool {
   job = before.job else return after.job is none
   if job.order == :replace { return true }
   if not has_work_left(job.order, after.surface) { return after.job is none }
+  if fresh_coat(before, sky) is some(:painted(_)) { return after.job is none }
 
   kept = after.job else return false
   if fresh_coat(before, sky) is not none { return kept.hours_worked == 0 }
 
   has_scraped = before.surface is :rusty | :mill_scale and job.order is :scrape | :all_coats
-  kept.hours_worked == job.hours_worked + (if has_scraped { 1 } else { 0 })
+  has_touched_up = before.surface is :painted(_) and job.order == :touch_up and sky != :shower
+  kept.hours_worked == job.hours_worked + (if has_scraped or has_touched_up { 1 } else { 0 })
 }
 
 spec fn has_work_left(order: Order, surface: Surface) -> Bool {
@@ -85,7 +89,8 @@ spec fn has_work_left(order: Order, surface: Surface) -> Bool {
     :bare(_) => order is :prime | :all_coats
     :wet_primer(_) => order == :all_coats
     :primed(_) => order is :paint | :all_coats
-    :wet_paint(_) | :painted(_) => false
+    :wet_paint(_) => false
+    :painted(_) => order == :touch_up
   }
 }
 
@@ -126,4 +131,16 @@ pub proof fn dry_paint_lasts(beam: Beam, exposure: u8, skies: [Weather]) {
   if skies.size > 0 {
     dry_paint_lasts(beam.after_hour(exposure, skies[0]), exposure, skies[1..])
   }
+}
+
+// A touch-up is no way around the coats, and does a beam no harm. An hour of it leaves the beam as
+// it would be with no crew, or else with fresh paint where it already had dry paint.
+pub proof fn touching_up_only_renews_paint(beam: Beam, exposure: u8, sky: Weather) {
+  require beam.job?.order == :touch_up
+
+  spec touched = beam.after_hour(exposure, sky)
+  spec left_alone = Beam(beam.steel, beam.surface).after_hour(exposure, sky)
+  claim touched.steel == left_alone.steel
+  claim touched.surface == left_alone.surface
+    or (beam.surface is :painted(_) and touched.surface == :painted(3000))
 }

@@ -62,6 +62,7 @@ These are proved of the code in site/src/rules, for every game, in calls that re
 - **Coats count only in the order of scraping, primer and paint.** A beam gains at most one in an hour, only from a crew with that order, and never on top of a wet one. Primer and paint don't go on in the rain, and are wet for three hours and two. Scraping takes two hours, and as the hours pass, painters leave a job just when it has no work left.
 - **Paint stops further loss without restoring steel.** A beam that begins an hour with paint on it ends with just the same steel, unless riveters are replacing it. A rusty one loses all that the hour's spray can take, a new or scraped one half of that, and a primed one a quarter.
 - **A coat lasts.** Rain spoils only a wet one: primer goes back to rust, and paint to freshly dried primer. Unless the beam is replaced, scraped steel lasts 8 hours, primer 24, and dry paint until the spray has worn through all of it.
+- **A touch-up renews dry paint, and does nothing else.** It's only ever ordered by hand, and its crew is only ever on dry paint. It starts from nothing each time that it's ordered, and only hours without a shower count. Until the third, the beam fares just as it would with no crew. Then it has all of its paint, already dry, and the crew leaves.
 - **Only a finished replacement brings back strength.** Strength is in proportion to steel. The beam has none from the end of the riveters' first hour to the end of their fifth, and then has all of a new one's. They can't be recalled once they've cut.
 - **A replacement uses one spare.** There are two at first, and one more for every eighth train. The only other way to gain one is to recall its riveters, and the stock is never negative.
 - **The bridge closes when a train has been held for 12 hours,** no sooner and no later. After that the game never changes, no crew can be sent or recalled, and the list can't be changed.
@@ -72,6 +73,7 @@ These are proved of the code in site/src/rules, for every game, in calls that re
 - The list holds at most 12 beams, each once, and a new one goes last. A beam leaves just when it's removed or wet paint on it dries. Adding or moving a row interrupts nobody, and removing one interrupts only list work on that beam. That the other rows keep their order is only tested.
 - No beam is said to hand over a negative load, or to take up its own. How much it hands over, and to which beams, is only tested.
 - If a replacement's outlook gives a held train an hour to cross, that train is on the bridge at that hour, so long as no more orders are given and the list isn't changed. That it's worked out for the right order, and the rest of the line under Replace, is only tested, by playing on and comparing.
+- If a touch-up's outlook gives an hour when it will be done, the bridge is open at that hour and the beam has all of its paint, on the same terms. That it's worked out for the right order, and the warnings under Touch up, are only tested.
 - The score goes up by one for each crossing, and in no other way. A crossing takes an hour, and the next train is due two hours after it.
 - Saving a game keeps it and those of the last seven other bridges. A bridge that's only been looked at takes no game's place. The search for a new bridge never picks one that has a saved game. That it finds one, and that the page uses these answers and the browser stores them, is only tested.
 
@@ -79,6 +81,7 @@ The rest is only tested:
 
 - **The forces, and how the load is shared.** Small frames are compared with answers worked out by hand. Generated bridges are compared, beam by beam, with a slow model that uses another method and none of the solver's code (least_work.tests). That's done on corroded bridges, through whole games, and with any beams missing, whether the frame stands, barely stands or would fall. They have to agree to 0.01 kN before rounding. Both take the bridge to be the same ideal truss.
 - **Who does what on the work list.** Whole games of random orders and changes are compared, after each one, with a slow model (foreman.tests).
+- **That a game with no touch-up plays as it did before them.** Some whole games are compared with how they used to end (journal.tests).
 - **The forecasts,** including the rows of the list, by playing on and comparing.
 - **The generated bridges, trains and weather,** and that painting by load beats painting by looks.
 - **Loading a game, the record, two tabs at once, a browser whose storage is full, and all that the page shows.**
@@ -90,7 +93,7 @@ Nothing is proved never to panic. It's checked at run time that an order or an a
 - Paint wears away under spray, in about three days at the deck and longer above it, and then the beam rusts again. No steel is lost while any paint is left. Otherwise the job could be finished.
 - A hold may last 12 hours. Only the forces hold a train, so it may cross a gap in the deck.
 - Rain washes off a wet coat, and washed-off primer leaves rust. Scraped steel rusts over in 8 hours, and primer in 24. A new beam needs all three coats.
-- A coat that's out of order can't be ordered. But painters take an order on a beam that has rusted through, though it can do no good.
+- A coat that's out of order can't be ordered. But painters take an order on a beam that has rusted through, though it can do no good. Such a beam is "Missing" in the table, with no figure for any paint on it.
 - Paint that would dry just as the bridge closes is "Not before the bridge closes", and no crew takes list work in that hour. A crew finishes its coat from the list even if the beam rusts through meanwhile.
 - Trains get heavier and gales more frequent, so every bridge closes in the end.
 - The bridge is a flat, pin-jointed truss. A beam has the same limit pulled or squeezed, with no buckling. The sag in the picture is exaggerated.
@@ -103,6 +106,7 @@ Nothing is proved never to panic. It's checked at run time that an order or an a
 - A tab never forces a save that the browser's storage refused. If another tab has saved since, it shows a notice and saves nothing more until it's reloaded, which loses its unsaved play.
 - A saved recall that doesn't fit is skipped. A game with any other order or change to the list that doesn't fit starts afresh.
 - A page from before the work list reads changes to the list as recalls, and drops them when it saves. So reload any tab that has been open since then.
+- A page from before touch-ups can't read any of the saved games once one has a touch-up. If it then saves, it replaces them all, and the browser keeps their text under "games.unread". So reload those tabs too.
 
 ## The code
 

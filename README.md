@@ -62,7 +62,7 @@ These are proved of the code in site/src/rules, for every game, in calls that re
 - **Coats count only in the order of scraping, primer and paint.** A beam gains at most one in an hour, only from a crew with that order, and never on top of a wet one. Primer and paint don't go on in the rain, and are wet for three hours and two. Scraping takes two hours, and as the hours pass, painters leave a job just when it has no work left.
 - **Paint stops further loss without restoring steel.** A beam that begins an hour with paint on it ends with just the same steel, unless riveters are replacing it. A rusty one loses all that the hour's spray can take, a new or scraped one half of that, and a primed one a quarter.
 - **A coat lasts.** Rain spoils only a wet one: primer goes back to rust, and paint to freshly dried primer. Unless the beam is replaced, scraped steel lasts 8 hours, primer 24, and dry paint until the spray has worn through all of it.
-- **A touch-up renews dry paint, and does nothing else.** It's only ever ordered by hand, and its crew is only ever on dry paint. It starts from nothing each time that it's ordered, and only hours without a shower count. Until the third, the beam fares just as it would with no crew. Then it has all of its paint, already dry, and the crew leaves.
+- **A touch-up renews dry paint, and does nothing else.** It's only ever ordered by hand, and its crew is only ever on dry paint. It starts from nothing each time that it's ordered, and only hours without a shower count. Until the third, the beam fares just as it would with no crew. If its paint has lasted, it then has all of it again, already dry, and the crew leaves.
 - **Only a finished replacement brings back strength.** Strength is in proportion to steel. The beam has none from the end of the riveters' first hour to the end of their fifth, and then has all of a new one's. They can't be recalled once they've cut.
 - **A replacement uses one spare.** There are two at first, and one more for every eighth train. The only other way to gain one is to recall its riveters, and the stock is never negative.
 - **The bridge closes when a train has been held for 12 hours,** no sooner and no later. After that the game never changes, no crew can be sent or recalled, and the list can't be changed.

@@ -70,6 +70,8 @@ pub fn peak_forces(frame: Frame, strengths: [Int], train: Train) -> List<Int> {
   var peaks = List.filled(strengths.size, 0)
   for step in 0..=last_step(frame, train) {
     invariant every done in 0..step { covers(peaks, forces_at(frame, solver, train, F64(done))) }
+
+    // Each peak was reached at some step so far. The proof takes a long search without this.
     invariant every at, peak in peaks {
       peak == 0 or any done in 0..step {
         reaches(forces_at(frame, solver, train, F64(done)), at, peak)

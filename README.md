@@ -56,37 +56,50 @@ The table of beams says how much dry paint is left, as in "Paint 32%". Sorting i
 
 ## The rules, and what's proved
 
-These are proved of the code in site/src/rules, for every game, in calls that return. Each says where its proof stops.
+The rules below are proved for every game. The proofs cover the code in site/src/rules, and not the page around it. They also don't show that the code always finishes, or that it never stops with an error. Their other gaps are listed after them.
 
-- **A train is held whenever the calculated forces would overload any beam,** and only then. Those forces are always the ones for that train and for the steel that's there now, and each is just the greatest pull or squeeze at any step of its crossing. The calculation at each step is only tested, and so is the choice of steps.
-- **Coats count only in the order of scraping, primer and paint.** A beam gains at most one in an hour, only from a crew with that order, and never on top of a wet one. Primer and paint don't go on in the rain, and are wet for three hours and two. Scraping takes two hours, and as the hours pass, painters leave a job just when it has no work left.
-- **Paint stops further loss without restoring steel.** A beam that begins an hour with paint on it ends with just the same steel, unless riveters are replacing it. A rusty one loses all that the hour's spray can take, a new or scraped one half of that, and a primed one a quarter.
-- **A coat lasts.** Rain spoils only a wet one: primer goes back to rust, and paint to freshly dried primer. Unless the beam is replaced, scraped steel lasts 8 hours, primer 24, and dry paint until the spray has worn through all of it.
-- **A touch-up renews dry paint, and does nothing else.** It's only ever ordered by hand, and its crew is only ever on dry paint. It starts from nothing each time that it's ordered, and only hours without a shower count. Until the third, the beam fares just as it would with no crew. If its paint has lasted, it then has all of it again, already dry, and the crew leaves.
-- **Only a finished replacement brings back strength.** Strength is in proportion to steel. The beam has none from the end of the riveters' first hour to the end of their fifth, and then has all of a new one's. They can't be recalled once they've cut.
-- **A replacement uses one spare.** There are two at first, and one more for every eighth train. The only other way to gain one is to recall its riveters, and the stock is never negative.
-- **The bridge closes when a train has been held for 12 hours,** no sooner and no later. After that the game never changes, no crew can be sent or recalled, and the list can't be changed.
-- **No order or change to the list alters the clock, the signal, the score or any beam's steel or coats.** This, and closing for good, also bind any method that's added to Game later.
-- **Rain never spoils a coat that was taken from the list.** It's taken only when it has time to dry, and it stays on until it has, unless the beam is replaced.
-- **No painters are free while the list has a coat that they may take,** so long as the bridge is open. List work is always one coat, by painters, on a listed beam. Which crew takes which coat is only tested.
-- **A crew on list work never causes an order to be refused.** An order is taken just when the bridge is open, the beam has no other order, this one suits its surface, and there's a crew of that trade with no order and any spare that it needs. A refused order changes nothing, and a taken one disturbs no other order. No crew is on two beams at once. Which crew leaves its list work is only tested.
-- The list holds at most 12 beams, each once, and a new one goes last. A beam leaves just when it's removed or wet paint on it dries. Adding or moving a row interrupts nobody, and removing one interrupts only list work on that beam. That the other rows keep their order is only tested.
-- No beam is said to hand over a negative load, or to take up its own. How much it hands over, and to which beams, is only tested.
-- If a replacement's outlook gives a held train an hour to cross, that train is on the bridge at that hour, so long as no more orders are given and the list isn't changed. That it's worked out for the right order, and the rest of the line under Replace, is only tested, by playing on and comparing.
-- If a touch-up's outlook gives an hour when it will be done, the bridge is open at that hour and the beam has all of its paint, on the same terms. That it's worked out for the right order, and the warnings under Touch up, are only tested.
-- The score goes up by one for each crossing, and in no other way. A crossing takes an hour, and the next train is due two hours after it.
-- Saving a game keeps it and those of the last seven other bridges. A bridge that's only been looked at takes no game's place. The search for a new bridge never picks one that has a saved game. That it finds one, and that the page uses these answers and the browser stores them, is only tested.
+**Trains**
 
-The rest is only tested:
+- **A train is held whenever the calculated forces would overload any beam,** and only then. The forces are always for that train, and for the steel that's there now. Each is the greatest pull or squeeze at any step of the train's crossing.
+- **The bridge closes when a train has waited 12 hours and still can't cross,** no sooner and no later. After that, nothing in the game can change.
+- **The score goes up by one for each crossing,** and in no other way. A crossing takes an hour, and the next train is due two hours after it.
 
-- **The forces, and how the load is shared.** Small frames are compared with answers worked out by hand. Generated bridges are compared, beam by beam, with a slow model that uses another method and none of the solver's code (least_work.tests). That's done on corroded bridges, through whole games, and with any beams missing, whether the frame stands, barely stands or would fall. They have to agree to 0.01 kN before rounding. Both take the bridge to be the same ideal truss.
-- **Who does what on the work list.** Whole games of random orders and changes are compared, after each one, with a slow model (foreman.tests).
-- **That a game with no touch-up plays as it did before them.** Some whole games are compared with how they used to end (journal.tests).
-- **The forecasts,** including the rows of the list, by playing on and comparing.
+**Paint and steel**
+
+- **Coats count only in the order of scraping, primer and paint.** Each needs a crew that's been given that work, and none goes on top of a wet one. Scraping takes two hours, in any weather. Primer and paint each take an hour without rain. Primer is then wet for three hours, and paint for two.
+- **Paint stops further loss without restoring steel.** Unless it's being replaced, a beam with paint on it keeps just the steel that it has. A rusty beam loses steel at the spray's full rate, a new or scraped one at half of that, and a primed one at a quarter.
+- **Rain spoils only a wet coat.** Wet primer goes back to rust, and wet paint to freshly dried primer. Unless the beam is replaced, scraped steel lasts 8 hours, dry primer 24, and dry paint until the spray has worn through it.
+- **A touch-up renews dry paint, and does nothing else.** It's only ever ordered by hand, and each order needs three hours of work without rain. Meanwhile the paint wears as usual. If it lasts into the third of those hours, the beam ends with 100% of its paint, already dry.
+- **Only a finished replacement brings back strength,** which is in proportion to steel. The riveters cut the beam out after one hour, and can't be recalled after that. Four hours later it's as strong as new.
+- **A replacement uses one spare,** which comes back if the riveters are recalled. There are two at first, and one more for every eighth train. There's no other way to get one.
+
+**Orders and the work list**
+
+- **A crew on list work never causes an order to be refused.** An order is refused just when the bridge is closed, the beam already has an order, this one doesn't suit its surface, every crew of that trade has an order, or it needs a spare and there's none.
+- **A refused order changes nothing,** and one that's taken disturbs no other order. No crew is on two beams at once.
+- **Painters stay until their job has no work left,** unless something that you do calls them away.
+- **Giving an order or changing the list has no instant effect** on the clock, a train, the score, or any beam's steel or coats.
+- **Rain never spoils a coat that was taken from the list.** Painters take priming or painting only when it has time to dry.
+- **No painters are free while the list has a coat that they may take,** so long as the bridge is open. They take one coat at a time, and only on a listed beam.
+- **The list holds at most 12 beams,** each once, and a new one goes last. A beam leaves when it's removed or wet paint on it dries, and at no other time. Adding or moving a row interrupts nobody, and removing one interrupts only list work on that beam.
+
+**Forecasts, figures and saves**
+
+- **Two forecasts come true,** if you give that order and no other, and leave the list alone. If the line under Replace says "The train can cross at 21:00", it crosses then. If the line under Touch up says "Touched up by 09:00", the bridge is open then, and the beam has 100% of its paint.
+- **No beam is said to hand over a negative load,** or to take up its own.
+- **Saving a game keeps it, and the games on the last seven other bridges.** A bridge that's only been looked at pushes none of them out, and the search for a new bridge never picks one that has a saved game.
+
+### What's only tested
+
+- **Calculating the forces.** That includes which steps of a crossing are checked, how much load a thin beam hands over, and to which beams. Small frames are compared with answers worked out by hand. Generated bridges are compared with a slow model that uses another method and none of the solver's code (least_work.tests): when corroded, through whole games, and with beams missing, whether or not the frame can stand. They have to agree to 0.01 kN before rounding. Both take the bridge to be the same ideal truss.
+- **Who does what on the work list:** which crew takes which coat, what an order or a recall does to crews on list work, and that the other rows keep their order when one is moved or leaves. Whole games of random play are compared with a slow model (foreman.tests).
+- **The rest of the forecasts,** such as the train cards, the rows of the list and all the warnings. Even for the two above, it's only tested that the line under a button is worked out for that button's order. The tests play on and compare.
+- **Storing and loading a game,** the record, finding a new bridge, two tabs at once, and a browser whose storage is full. A save always replaces the same bridge's earlier one, and nothing proves that it's the newer of the two. REVIEWS.md has a case in which a second tab erases a game that way.
+- **That a game with no touch-up plays as it did before touch-ups were added.** Some whole games are compared with how they used to end (journal.tests).
 - **The generated bridges, trains and weather,** and that painting by load beats painting by looks.
-- **Loading a game, the record, two tabs at once, a browser whose storage is full, and all that the page shows.**
+- **All that the page shows,** including its load percentages, and that each button and key gives the right order.
 
-Nothing is proved never to panic. It's checked at run time that an order or an addition to the list names a beam that exists, that a new game's beams fit its design, and that the solver's answers are numbers.
+A few things are checked as the game runs, and stop it with an error if they're wrong: that an order or an addition to the list names a beam that exists, that a crew is found for an order that's taken, that a new game's beams fit its design, and that the calculated forces are numbers.
 
 ## Where the brief was silent
 
@@ -110,7 +123,7 @@ Nothing is proved never to panic. It's checked at run time that an order or an a
 
 ## The code
 
-- site/src/rules has the game, with no vars or views. Start with game.stet, beam.stet, work_list.stet and statics.stet. For the claims, promises.stet says what an hour may do to a beam, and list_promises.stet what the list may do.
+- site/src/rules has the game, with no vars or views. Start with game.stet, beam.stet, work_list.stet and statics.stet. For the claims, promises.stet says what an hour may do to a beam, and list_promises.stet what the list may do. Any method that's added to Game later also has to leave a closed game alone, and only `advance` may change the clock, the signal, the score or a beam's steel or coats.
 - site/src/session.stet has the game in play and its clock.
 - site/src/picture draws the SVG, and site/src/panels has the HTML around it.
 

@@ -37,3 +37,40 @@ An earlier ticket chose to keep these three:
 - **The forces in 780 states from 60 games,** 128 of them with gaps, against a separately written stiffness solver that also stopped the train between the game's steps. All were right to the nearest kilonewton. Five frames that couldn't stand were left out.
 - **The first day of all 9,999 bridges,** with no panic and no train held. In 60 games with the list kept full, no scraped or primed beam on it rusted over.
 - **The browser:** Back to a cached page after playing on elsewhere, full storage, odd bridge numbers, keys behind a dialog or after a button is disabled, a double click on Remove, a new bridge from the table's last page, and a phone's width.
+
+## 2027-01-08, a second review, at d31aa26
+
+This one looked where the first didn't. It found two small bugs, and neither loses a game or changes a score. The code hasn't changed since the first review, so that one's bug and questions are still open.
+
+### Bug: the closing notice can blame a beam that never held the train
+
+**Input,** in Chromium:
+
+1. Open `?bridge=1892`, give no orders, and pause at day 5, 03:00. The coal train has been held for 11 hours, and the notice says "It would overload Brace 6a, Brace 6b". It has named no other beam in that time. Deck 4's peak load is 68%.
+2. Order Replace on Deck 1, and run the last hour.
+
+**The right answer:** the notice says that the train waited for Brace 6a, as it does without that order, or else it doesn't say that one beam caused the whole wait. It's the game's only account of why the player lost.
+
+**What it did:** it said "a train of 532 tonnes waited 12 hours for Deck 4, which had 64% of its steel left". Deck 4 was overloaded only from the moment of closing. With Replace on Top 9 instead, it blamed Post 6.
+
+In 17 of 1,500 games of random play, the beam that the notice would name was overloaded in none of the 12 hours. With no orders at all, it was overloaded for only some of them on 69 of the first 2,000 bridges.
+
+### Bug: holding P down starts and stops the clock over and over
+
+**Input,** in Chromium: press P, and hold it until the key repeats.
+
+**The right answer:** one press starts or pauses the clock once, as one press of L adds or removes a beam once.
+
+**What it did:** every repeat switched the clock, so whether it ended up paused depended on when the key was let go.
+
+### For the owner to decide
+
+- **The picture's tags are smallest on a tablet held sideways.** Their text is 11 pixels high in a window that's 390 or 991 pixels wide, but 6.5 at 992, 6.9 at 1,024 and 8.5 at 1,180. The work list's ticket asked for readable tags only on a phone, and zooming in still works.
+
+### What was tried, and held
+
+- **Long games.** A bot played 200 games to their closing with no panic. The longest had 515 hours and 155 trains, and gave that score in Chromium too. At hour 480 it loaded in 0.4 seconds, and a second tab kept up with it at 3×.
+- **Earlier versions.** With no orders, all 9,999 bridges close at the same hour and with the same score as at d51be1e, f524526 and 67ac3ee.
+- **Storage.** None of 851 changes to one window's list was lost while a second window ran another bridge at 3×, whether two games were saved or eight. A game outlasted quitting the browser. With storage blocked, the game ran and said that it couldn't save.
+- **The figures.** In three states of the longest game, every column of the table was sorted both ways, and each row agreed with its beam's panel. Live forces had a bowstring's deck pulled and its top squeezed. Of 53,752 beams, only 3 would read "handing no load" while carrying 10 kN or more less than a new one, and the most was 15 kN.
+- **The controls:** double clicks on 12 of them at two widths, picking a beam by mouse and by touch while zoomed in, moving a row by the keys, dragging one while others left the list, New bridge with a row lifted, the shortcuts with Ctrl, Alt, Meta or Caps Lock, typing in "Rows per page", and a window 320 pixels wide.

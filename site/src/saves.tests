@@ -1,7 +1,10 @@
 import json
 import random
 import test_tabs { BrowserTab, css, open_tab, wait }
-import ./playing { give_order, open_bridge, open_saved, play_until, read_text }
+import ./playing {
+  give_order, open_bridge, open_neglected, open_saved, play_until, play_until_stopped, read_text,
+  rows,
+}
 import ./rules/design { Seed }
 import ./rules/journal { Journal }
 
@@ -101,6 +104,60 @@ test "whatever two tabs do on one bridge, its saved game only grows, and both sh
   expect before.hour > 0 and before.entries.size > 0
   shown = read_text(open_bridge(), "#clock, .roster small")
   for tab in tabs { expect read_text(tab, "#clock, .roster small") == shown }
+}
+
+fn list_two_beams(tab: BrowserTab) {
+  for key in ["f", "l", "f", "l"] { tab.press(key) }
+}
+
+fn play_until_closed(tab: BrowserTab) {
+  while not tab.is_visible("Bridge closed") { play_until_stopped(tab) }
+}
+
+test "a second tab follows a restart, though the new game opens as the old one did" {
+  set_time_limit(300s)
+  first = open_bridge()
+  list_two_beams(first)
+  play_until_closed(first)
+  second = open_bridge()
+  expect second.is_visible("Bridge closed")
+
+  first.click("Try it again")
+  expect read_text(second, "#day, .masthead dd") == "0 | 27 | Day 1 | 06:00"
+  expect not second.is_visible("Bridge closed")
+
+  list_two_beams(first)
+  play_until(first, "10:00")
+  first.close()
+  for _ in 0..2 {
+    expect read_text(second, "#day, .masthead dd") == "1 | 27 | Day 1 | 10:00"
+    expect rows(second) == ["Top 8: Dry by day 1, 15:00", "Brace 4b: Dry by day 1, 15:00"]
+    second.reload()
+  }
+}
+
+test "a second tab follows one restart after another, with no orders in any game" {
+  set_time_limit(300s)
+  (first, second) = (open_neglected(94), open_bridge())
+  for _ in 0..2 {
+    play_until_closed(first)
+    expect second.is_visible("Bridge closed")
+    first.click("Try it again")
+    expect read_text(second, "#day, .masthead dd") == "0 | 27 | Day 1 | 06:00"
+    play_until(first, "10:00")
+    expect read_text(second, "#day, .masthead dd") == "1 | 27 | Day 1 | 10:00"
+  }
+}
+
+// A tab that's frozen, or kept for the Back button, isn't told of other tabs' saves.
+test "a tab that slept through a restart can't erase the new game by trying again" {
+  tab = open_neglected(94)
+  new_game = `[{"seed":1892,"hour":4,"entries":[{"hour":0,"at":2,"list":"add"}]}]`
+  tab.store(:local, "games", new_game, is_heard: false)
+  tab.click("Try it again")
+  expect read_text(tab, "#clock") == "10:00"
+  tab.reload()
+  expect read_text(tab, "#clock") == "10:00"
 }
 
 test "the game goes on when nothing can be saved, and is saved whole once there's room" {

@@ -4,8 +4,8 @@ import test_tabs { BrowserTab, becomes_true, css, open_tab }
 import ./rules/design { Seed }
 import ./rules/journal { Journal }
 
-pub fn open_bridge(seed: Int = 1892) -> BrowserTab {
-  tab = open_tab("/?bridge={seed}")
+pub fn open_bridge(seed: Int = 1892, browser: Str = "tab") -> BrowserTab {
+  tab = open_tab("/?bridge={seed}", browser: browser)
   tab.set_frame_rate(4)
   tab
 }

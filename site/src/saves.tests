@@ -7,6 +7,7 @@ import ./playing {
 }
 import ./rules/design { Seed }
 import ./rules/journal { Journal }
+import ./words
 
 with test_tabs
 
@@ -158,6 +159,57 @@ test "a tab that slept through a restart can't erase the new game by trying agai
   expect read_text(tab, "#clock") == "10:00"
   tab.reload()
   expect read_text(tab, "#clock") == "10:00"
+}
+
+// There are few moves, so that one game often opens as the last one did.
+fn make_random_move(tab: BrowserTab, edit rng: random.Rng) {
+  if tab.is_visible("Bridge closed") {
+    tab.click("Try it again")
+    return
+  }
+
+  match rng.below(3) {
+    0 => list_two_beams(tab)
+    1 => {
+      tab.click(css(".play"))
+      wait(3s)
+      if tab.is_visible("Pause") { tab.click("Pause") }
+    }
+    // A third tab plays on to the closing.
+    else => tab.store(:local, "games", json.encode([Journal { ..saved_game(tab), hour: 999 }]))
+  }
+}
+
+// Each tab has its own browser, so that the test can choose which saves the other one hears of.
+test "through any restarts, a tab shows each save that it hears of, and undoes none" {
+  set_time_limit(300s)
+  tabs = [open_bridge(browser: "one"), open_bridge(browser: "two")]
+  var rng = random.new(each(0..4)), restarts = 0
+  for _ in 0..20 {
+    turn = rng.below(2)
+    (tab, other) = (tabs[turn], tabs[1 - turn])
+    before = saved_game(tab)
+    make_random_move(tab, edit rng)
+    after = saved_game(tab)
+    if after == before { continue }
+
+    if after.is_blank() and before.replay()?.line == :closed {
+      restarts += 1
+    } else {
+      expect after.hour >= before.hour and after.entries.starts_with(before.entries)
+    }
+
+    is_heard = rng.below(2) == 0
+    other.store(:local, "games", tab.stored(:local, "games"), is_heard: is_heard)
+    game = after.replay() else panic("a page saved it")
+    for awake in if is_heard { tabs[..] } else { tabs[turn..turn + 1] } {
+      expect read_text(awake, "#day, #clock")
+        == "Day {words.day(game.hour)} | {words.clock(game.hour)}"
+      expect game.line == :closed or rows(awake).size == game.list.size
+    }
+  }
+
+  expect restarts > 0
 }
 
 test "the game goes on when nothing can be saved, and is saved whole once there's room" {

@@ -26,7 +26,7 @@ While a train is held, the line under Replace gives the first of these that appl
 2. The bridge closes by the time that the beam would be in: "The bridge would still close at 04:00".
 3. Otherwise it warns "In by 21:00, but the train would still overload Deck 8", naming the beam that the train's card would at that hour.
 
-**How to play**, in the page, has the rest and the keys. There are 9,999 bridges, and an address such as `?bridge=7` gives a friend the same steel, weather and trains. The browser keeps your record, and your games on the last eight bridges that you've played. If a bridge is open in two tabs, each keeps up with what you play in the other.
+**How to play**, in the page, has the rest and the keys. There are 9,999 bridges, and an address such as `?bridge=7` gives a friend the same steel, weather and trains. The browser keeps your record, and your games on the last eight bridges that you've played. If a bridge is open in two tabs, each keeps up with what you play in the other, and follows a restart there.
 
 ## The work list
 
@@ -87,14 +87,15 @@ The rules below are proved for every game. The proofs cover the code in site/src
 
 - **Two forecasts come true,** if you give that order and no other, and leave the list alone. If the line under Replace says "The train can cross at 21:00", it crosses then. If the line under Touch up says "Touched up by 09:00", the bridge is open then, and the beam has 100% of its paint.
 - **No beam is said to hand over a negative load,** or to take up its own.
-- **Saving a game keeps it, and the games on the last seven other bridges.** A bridge that's only been looked at pushes none of them out, and the search for a new bridge never picks one that has a saved game.
+- **A save never replaces a game that has an hour or an order that the saving tab hasn't seen,** unless that game can't be played. Such a save changes nothing.
+- **Any other save keeps its game, and the games on the last seven other bridges.** A bridge that's only been looked at pushes none of them out, and the search for a new bridge never picks one that has a saved game.
 
 ### What's only tested
 
 - **Calculating the forces.** That includes which steps of a crossing are checked, how much load a thin beam hands over, and to which beams. Small frames are compared with answers worked out by hand. Generated bridges are compared with a slow model that uses another method and none of the solver's code (least_work.tests): when corroded, through whole games, and with beams missing, whether or not the frame can stand. They have to agree to 0.01 kN before rounding. Both take the bridge to be the same ideal truss.
 - **Who does what on the work list:** which crew takes which coat, what an order or a recall does to crews on list work, and that the other rows keep their order when one is moved or leaves. Whole games of random play are compared with a slow model (foreman.tests).
 - **The rest of the forecasts,** such as the train cards, the rows of the list and all the warnings. Even for the two above, it's only tested that the line under a button is worked out for that button's order. The tests play on and compare.
-- **Storing and loading a game,** the record, finding a new bridge, two tabs at once, and a browser whose storage is full. A save always replaces the same bridge's earlier one, and nothing proves that it's the newer of the two. REVIEWS.md has a case in which a second tab erases a game that way.
+- **Storing and loading a game,** the record, finding a new bridge, two tabs at once, and a browser whose storage is full. That includes following a restart, and telling the rule for saves what a tab has seen. Two tabs make random moves and restarts, and miss some of each other's saves (saves.tests).
 - **That a game with no touch-up plays as it did before touch-ups were added.** Some whole games are compared with how they used to end (journal.tests).
 - **The generated bridges, trains and weather,** and that painting by load beats painting by looks.
 - **All that the page shows,** including its load percentages, and that each button and key gives the right order.
@@ -117,6 +118,8 @@ A few things are checked as the game runs, and stop it with an error if they're 
 
 - There's no list of saved games, so only a bridge's number leads back to one. A ninth game drops the oldest without asking, even if it's open.
 - A tab never forces a save that the browser's storage refused. If another tab has saved since, it shows a notice and saves nothing more until it's reloaded, which loses its unsaved play.
+- A tab that the browser has put to sleep can miss another's saves. It catches up by its next save at the latest, and the order, hour or restart that it was saving is dropped.
+- A restart with nothing played yet is saved only until another bridge is. A tab that sleeps through both keeps the old game, until the new one is played.
 - A saved recall that doesn't fit is skipped. A game with any other order or change to the list that doesn't fit starts afresh.
 - A page from before the work list reads changes to the list as recalls, and drops them when it saves. So reload any tab that has been open since then.
 - A page from before touch-ups can't read any of the saved games once one has a touch-up. If it then saves, it replaces them all, and the browser keeps their text under "games.unread". So reload those tabs too.

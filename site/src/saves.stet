@@ -9,10 +9,12 @@ live slot = storage.slot("games", List<Journal>())
 
 pub fn latest_seed() -> Seed? { @slot.value.first()?.seed }
 
-pub fn find(seed: Seed) -> Journal? { @slot.value.first_where(journal => journal.seed == seed) }
+pub fn find(seed: Seed) -> Journal? { shelf.find(@slot.value, seed) }
 
 pub fn first_unplayed(present: Seed, drawn: Seed) -> Seed? {
   shelf.first_unplayed(@slot.value, present, drawn)
 }
 
-pub fn keep(journal: Journal) { @slot.change(journals => shelf.put(edit journals, journal)) }
+pub fn keep(journal: Journal, seen: Journal) {
+  @slot.change(journals => shelf.put(edit journals, journal, seen))
+}

@@ -111,15 +111,16 @@ fn list_two_beams(tab: BrowserTab) {
   for key in ["f", "l", "f", "l"] { tab.press(key) }
 }
 
-fn play_until_closed(tab: BrowserTab) {
-  while not tab.is_visible("Bridge closed") { play_until_stopped(tab) }
+// As if another tab had played on.
+fn skip_to_closing(tab: BrowserTab) {
+  tab.store(:local, "games", json.encode([Journal { ..saved_game(tab), hour: 999 }]))
 }
 
 test "a second tab follows a restart, though the new game opens as the old one did" {
   set_time_limit(300s)
   first = open_bridge()
   list_two_beams(first)
-  play_until_closed(first)
+  while not first.is_visible("Bridge closed") { play_until_stopped(first) }
   second = open_bridge()
   expect second.is_visible("Bridge closed")
 
@@ -138,10 +139,10 @@ test "a second tab follows a restart, though the new game opens as the old one d
 }
 
 test "a second tab follows one restart after another, with no orders in any game" {
-  set_time_limit(300s)
-  (first, second) = (open_neglected(94), open_bridge())
+  set_time_limit(120s)
+  (first, second) = (open_bridge(), open_bridge())
   for _ in 0..2 {
-    play_until_closed(first)
+    skip_to_closing(first)
     expect second.is_visible("Bridge closed")
     first.click("Try it again")
     expect read_text(second, "#day, .masthead dd") == "0 | 27 | Day 1 | 06:00"
@@ -173,10 +174,9 @@ fn make_random_move(tab: BrowserTab, edit rng: random.Rng) {
     1 => {
       tab.click(css(".play"))
       wait(3s)
-      if tab.is_visible("Pause") { tab.click("Pause") }
+      if read_text(tab, ".play") == "Pause" { tab.click("Pause") }
     }
-    // A third tab plays on to the closing.
-    else => tab.store(:local, "games", json.encode([Journal { ..saved_game(tab), hour: 999 }]))
+    else => skip_to_closing(tab)
   }
 }
 
@@ -223,6 +223,20 @@ test "the game goes on when nothing can be saved, and is saved whole once there'
   expect read_text(tab, ".masthead dd, .roster small button") == "1 | 1 | 09:00 | Post 1"
 }
 
+test "a restart that couldn't be saved is saved once there's room" {
+  tab = open_neglected(93)
+  is_closing_saved = each(true, false)
+  tab.set_storage_full(not is_closing_saved)
+  play_until_stopped(tab)
+  tab.set_storage_full(true)
+  tab.click("Try it again")
+  play_until(tab, "07:00")
+  tab.set_storage_full(false)
+  play_until(tab, "08:00")
+  tab.reload()
+  expect read_text(tab, "#day, #clock") == "Day 1 | 08:00"
+}
+
 test "play that couldn't be saved isn't undone when another tab saves another bridge" {
   tab = open_bridge()
   give_order(tab, "Post 1", "Whole job")
@@ -242,9 +256,9 @@ test "a save that's overwritten doesn't turn the clock back" {
   expect read_text(tab, "#clock") == "08:00"
 }
 
-// Random numbers are the same on every run, and here they draw bridge 6013.
+// Random numbers are the same on every run, and here they draw bridge 7083.
 test "a new bridge is never one whose game is being kept" {
-  (kept, opened) = each((5, 6013), (6013, 6014))
+  (kept, opened) = each((5, 7083), (7083, 7084))
   tab = open_saved(json.encode([Journal { seed: Seed(kept), hour: 3 }]))
   tab.click("New bridge")
   expect tab.address() == "/?bridge={opened}"

@@ -1,4 +1,5 @@
 // The game that's being played, and the clock that drives it.
+import page
 import router
 import widgets/toasts
 import ./news
@@ -60,16 +61,15 @@ fn linked_seed() -> Seed? { Seed.of(try (try router.query("bridge")).to_int()) }
 
 fn opening_journal() -> Journal {
   seed = linked_seed() else saves.latest_seed() else first_seed
-  if saves.find(seed) is some(saved) and saved.replay() is not none {
-    saved
-  } else {
-    Journal { seed }
-  }
+  if saves.find(seed) is some(saved) and saved.is_playable() { saved } else { new_journal(seed) }
 }
 
-fn save() {
+fn new_journal(seed: Seed) -> Journal { Journal { seed, id: page.uuid() } }
+
+// If this tab has missed another's play, nothing is saved, and `follow_other_tabs` catches up.
+fn save(given_up: Journal? = none) {
   @journal.hour = @current.hour
-  saves.keep(@journal)
+  saves.keep(@journal, given_up else @journal)
   record.offer(@score)
 
   // The address names the bridge, so that a reload finds it and a friend can be sent it.
@@ -97,11 +97,12 @@ pub fn start_new_bridge() {
 fn start(seed: Seed) {
   @current = Game(seed)
   @last_ordered = copy @current
-  @journal = Journal { seed }
+  given_up = copy @journal
+  @journal = new_journal(seed)
   @progress = 0.0
   @selected = none
   @is_paused = true
-  save()
+  save(given_up: given_up)
 }
 
 pub fn toggle_pause() { @is_paused = not @is_paused }
@@ -128,7 +129,7 @@ pub fn toggle_listed(at: Int) {
   change_list(at, if @current.list.has(at) { :remove } else { :add })
 }
 
-// If another tab plays this bridge, this one stops and keeps up, or its next save would undo that.
+// If another tab plays this bridge or starts it again, this one stops and keeps up.
 task follow_other_tabs {
   restart on @saved_journal
 

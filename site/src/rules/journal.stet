@@ -21,7 +21,9 @@ pub fn Entry.apply(self, edit game: Game) {
   }
 }
 
-pub data Journal { seed: Seed, hour: Int = 0, entries: List<Entry> = [] }
+// `id` tells apart two games on one bridge, which may have the same orders. Only a game that was
+// begun before there were ids has none, so that's never a restart of one that has.
+pub data Journal { seed: Seed, hour: Int = 0, entries: List<Entry> = [], id: Text? = none }
 pub Journal is Json
 
 pub fn Journal.is_blank(self) -> Bool { @hour <= 0 and @entries.is_empty() }
@@ -29,6 +31,7 @@ pub fn Journal.is_blank(self) -> Bool { @hour <= 0 and @entries.is_empty() }
 // Whether this is the same game as `earlier`, played at least as far.
 pub fn Journal.includes(self, earlier: Journal) -> Bool {
   @seed == earlier.seed
+    and (earlier.id is none or @id == earlier.id)
     and @hour >= earlier.hour
     and @entries.starts_with(earlier.entries)
     and @entries[earlier.entries.size..].all(entry => entry.hour >= earlier.hour)
@@ -48,6 +51,8 @@ pub fn Journal.replay(self) -> Game? {
   run_until(edit game, @hour)
   game
 }
+
+pub fn Journal.is_playable(self) -> Bool { @replay() is not none }
 
 fn run_until(edit game: Game, hour: Int) {
   while game.hour < hour and game.line != :closed { game.advance() }

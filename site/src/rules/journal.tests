@@ -85,6 +85,12 @@ test "a journal includes its own past, and no game that went another way" {
   }
 }
 
+test "a journal doesn't include another game that has the same orders" {
+  (first, second) = (Journal { seed: 1892, hour: 5, id: "a" }, Journal { seed: 1892, id: "b" })
+  expect first.includes(Journal { ..first, hour: 0 }) and not first.includes(second)
+  expect not Journal { ..first, id: none }.includes(second)
+}
+
 test "a journal from far in the future stops when the bridge closes" {
   expect Journal { seed: 1892, hour: Int.max_value() }.replay()?.hour == 94
 }

@@ -1,7 +1,11 @@
-import test_tabs { css, wait }
-import ../playing { open_bridge, open_neglected, play_until, play_until_stopped, read_text }
+import test_tabs { BrowserTab, css, wait }
+import ../playing { open_bridge, open_neglected, pick, play_until, play_until_stopped, read_text }
+import ../rules/design { Seed }
 
 with test_tabs
+
+const left_alone = "On day 5, a train of 532 tonnes waited 12 hours. "
+  + "At the end it would have overloaded Brace 6a, which had 18% of its steel left."
 
 test "a neglected bridge closes, and its score is still the record in the next game" {
   set_time_limit(300s)
@@ -9,8 +13,7 @@ test "a neglected bridge closes, and its score is still the record in the next g
   play_until_stopped(tab)
   play_until_stopped(tab)
   expect read_text(tab, ".score strong") == "27 trains"
-  expect read_text(tab, "#cause").starts_with("On day 5,")
-  expect read_text(tab, "#cause").ends_with("for Brace 6a, which had 18% of its steel left.")
+  expect read_text(tab, "#cause") == left_alone
   expect tab.is_visible("That's your record.") and tab.is_disabled(css(".play"))
 
   tab.click(css("#cause button"))
@@ -23,6 +26,39 @@ test "a neglected bridge closes, and its score is still the record in the next g
   expect read_text(tab, ".masthead dd") == "1 | 27 | 08:00"
   tab.reload()
   expect read_text(tab, "#record") == "27"
+}
+
+fn close_while_replacing(beam: Str, hour: Int, seed: Seed = 1892) -> BrowserTab {
+  tab = open_neglected(hour, seed: seed)
+  pick(tab, beam)
+  tab.press("r")
+  play_until_stopped(tab)
+  tab
+}
+
+test "the notice says nothing of a replacement that's in at the closing" {
+  expect read_text(close_while_replacing("Deck 1", 89), "#cause") == left_alone
+}
+
+test "the notice speaks only of the closing hour, and names another beam that was cut out" {
+  tab = close_while_replacing("Deck 1", 93)
+  for _ in 0..2 {
+    expect read_text(tab, "#cause")
+      == "On day 5, a train of 532 tonnes waited 12 hours. At the end it would have overloaded "
+        + "Deck 4, which had 64% of its steel left. Deck 1 was cut out for replacement."
+    tab.reload()
+  }
+
+  for beam in ["Deck 4", "Deck 1"] {
+    tab.click(css("#cause button", text: beam))
+    expect read_text(tab, ".inspector h2") == beam
+  }
+}
+
+test "the notice says so if the overloaded beam is the one that was cut out" {
+  expect read_text(close_while_replacing("Deck 1", 69, seed: 1), "#cause")
+    == "On day 4, a train of 508 tonnes waited 12 hours. At the end it would have overloaded "
+      + "Deck 1, which was cut out for replacement."
 }
 
 test "the briefing goes when the bridge closes, and comes back for the next game" {

@@ -1,6 +1,12 @@
+import json
+import random
 import test_tabs { BrowserTab, css, wait }
-import ../playing { open_bridge, open_neglected, pick, play_until, play_until_stopped, read_text }
+import ../playing {
+  open_bridge, open_neglected, open_saved, pick, play_until, play_until_stopped, read_text,
+}
 import ../rules/design { Seed }
+import ../rules/game { Game }
+import ../rules/journal { Entry, Journal }
 
 with test_tabs
 
@@ -59,6 +65,46 @@ test "the notice says so if the overloaded beam is the one that was cut out" {
   expect read_text(close_while_replacing("Deck 1", 69, seed: 1), "#cause")
     == "On day 4, a train of 508 tonnes waited 12 hours. At the end it would have overloaded "
       + "Deck 1, which was cut out for replacement."
+}
+
+// Each beam that's replaced is either an overloaded one or any at all.
+fn replace_during_holds(edit game: Game, edit rng: random.Rng) -> Journal {
+  var entries = List<Entry>()
+  while game.line != :closed {
+    if game.line is :held(since) and game.hour - since >= 6 and rng.below(4) == 0 {
+      beams = if rng.below(2) == 0 { game.overloaded() } else { game.positions() }
+      entry = Entry { hour: game.hour, at: beams[rng.below(beams.size)], order: :replace }
+      entry.apply(edit game) catch _ { continue }
+      entries.push(entry)
+    }
+
+    game.advance()
+  }
+
+  Journal { seed: game.design.seed, hour: game.hour, entries }
+}
+
+test "however the riveters were used, the notice says only what was so at the closing" {
+  set_time_limit(120s)
+  var rng = random.new(each(0..16))
+  var game = Game(Seed(rng.below(9999) + 1))
+  journal = replace_during_holds(edit game, edit rng)
+  tab = open_saved(json.encode([journal]), seed: journal.seed)
+
+  named = read_text(tab, ".departures li:first-child button")
+  at = game.overloaded().first_where(at => game.name_of(at) == named) else panic("it's sound")
+  opening = "On day {(game.hour + 6) / 24 + 1}, a train of {game.train().tonnes()} tonnes waited "
+    + "12 hours. At the end it would have overloaded {named}, which"
+  steel = "had {game.beams[at].steel / 100}% of its steel left."
+
+  // A new beam is in five hours after it's ordered.
+  notice = read_text(tab, "#cause")
+  match journal.entries.first_where(entry => entry.hour + 5 > game.hour)?.at {
+    none => expect notice == "{opening} {steel}"
+    some(gap) if gap == at => expect notice == "{opening} was cut out for replacement."
+    some(gap) =>
+      expect notice == "{opening} {steel} {game.name_of(gap)} was cut out for replacement."
+  }
 }
 
 test "the briefing goes when the bridge closes, and comes back for the next game" {

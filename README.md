@@ -26,6 +26,8 @@ While a train is held, the line under Replace gives the first of these that appl
 2. The bridge closes by the time that the beam would be in: "The bridge would still close at 04:00".
 3. Otherwise it warns "In by 21:00, but the train would still overload Deck 8", naming the beam that the train's card would at that hour.
 
+The notice on a closed bridge speaks only of the closing hour. It names the beam on the held train's card, and says how much steel that had left, or that the riveters had it out. If they had another beam out, it names that too.
+
 **How to play**, in the page, has the rest and the keys. There are 9,999 bridges, and an address such as `?bridge=7` gives a friend the same steel, weather and trains. The browser keeps your record, and your games on the last eight bridges that you've played. If a bridge is open in two tabs, each keeps up with what you play in the other, and follows a restart there.
 
 ## The work list
@@ -98,7 +100,7 @@ The rules below are proved for every game. The proofs cover the code in site/src
 - **Storing and loading a game,** the record, finding a new bridge, two tabs at once, and a browser whose storage is full. That includes following a restart, and telling the rule for saves what a tab has seen. Two tabs make random moves and restarts, and miss some of each other's saves (saves.tests).
 - **That a game with no touch-up plays as it did before touch-ups were added.** Some whole games are compared with how they used to end (journal.tests).
 - **The generated bridges, trains and weather,** and that painting by load beats painting by looks.
-- **All that the page shows,** including its load percentages, and that each button and key gives the right order.
+- **All that the page shows,** including its load percentages and the closing notice, and that each button and key gives the right order.
 
 A few things are checked as the game runs, and stop it with an error if they're wrong: that an order or an addition to the list names a beam that exists, that a crew is found for an order that's taken, that a new game's beams fit its design, and that the calculated forces are numbers.
 

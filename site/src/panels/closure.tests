@@ -6,6 +6,7 @@ import ../playing {
 }
 import ../rules/design { Seed }
 import ../rules/game { Game }
+import ../rules/helpers { find }
 import ../rules/journal { Entry, Journal }
 
 with test_tabs
@@ -67,12 +68,14 @@ test "the notice says so if the overloaded beam is the one that was cut out" {
       + "Deck 1, which was cut out for replacement."
 }
 
-// Each beam that's replaced is either an overloaded one or any at all.
+// The riveters take an overloaded beam, any beam, or Deck 1, which some bridges can't stand
+// without.
 fn replace_during_holds(edit game: Game, edit rng: random.Rng) -> Journal {
   var entries = List<Entry>()
   while game.line != :closed {
-    if game.line is :held(since) and game.hour - since >= 6 and rng.below(4) == 0 {
-      beams = if rng.below(2) == 0 { game.overloaded() } else { game.positions() }
+    if game.line is :held(since) and game.hour - since >= 7 and rng.below(3) == 0 {
+      pools: List<List<Int>> = [game.overloaded(), game.positions(), [find(game, "Deck 1")]]
+      beams = pools[rng.below(3)]
       entry = Entry { hour: game.hour, at: beams[rng.below(beams.size)], order: :replace }
       entry.apply(edit game) catch _ { continue }
       entries.push(entry)
@@ -86,7 +89,7 @@ fn replace_during_holds(edit game: Game, edit rng: random.Rng) -> Journal {
 
 test "however the riveters were used, the notice says only what was so at the closing" {
   set_time_limit(120s)
-  var rng = random.new(each(0..16))
+  var rng = random.new(each(0..24))
   var game = Game(Seed(rng.below(9999) + 1))
   journal = replace_during_holds(edit game, edit rng)
   tab = open_saved(json.encode([journal]), seed: journal.seed)

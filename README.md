@@ -64,6 +64,7 @@ The rules below are proved for every game. The proofs cover the code in site/src
 
 - **A train is held whenever the calculated forces would overload any beam,** and only then. The forces are always for that train, and for the steel that's there now. Each is the greatest pull or squeeze at any step of the train's crossing.
 - **The bridge closes when a train has waited 12 hours and still can't cross,** no sooner and no later. After that, nothing in the game can change.
+- **On a closed bridge, the first card has the train that was held, and a beam that it would overload** at the closing. The closing notice names those two.
 - **The score goes up by one for each crossing,** and in no other way. A crossing takes an hour, and the next train is due two hours after it.
 
 **Paint and steel**
@@ -96,11 +97,11 @@ The rules below are proved for every game. The proofs cover the code in site/src
 
 - **Calculating the forces.** That includes which steps of a crossing are checked, how much load a thin beam hands over, and to which beams. Small frames are compared with answers worked out by hand. Generated bridges are compared with a slow model that uses another method and none of the solver's code (least_work.tests): when corroded, through whole games, and with beams missing, whether or not the frame can stand. They have to agree to 0.01 kN before rounding. Both take the bridge to be the same ideal truss.
 - **Who does what on the work list:** which crew takes which coat, what an order or a recall does to crews on list work, and that the other rows keep their order when one is moved or leaves. Whole games of random play are compared with a slow model (foreman.tests).
-- **The rest of the forecasts,** such as the train cards, the rows of the list and all the warnings. Even for the two above, it's only tested that the line under a button is worked out for that button's order. The tests play on and compare.
+- **The rest of the forecasts,** such as the train cards on an open bridge, the rows of the list and all the warnings. Even for the two above, it's only tested that the line under a button is worked out for that button's order. The tests play on and compare.
 - **Storing and loading a game,** the record, finding a new bridge, two tabs at once, and a browser whose storage is full. That includes following a restart, and telling the rule for saves what a tab has seen. Two tabs make random moves and restarts, and miss some of each other's saves (saves.tests).
 - **That a game with no touch-up plays as it did before touch-ups were added.** Some whole games are compared with how they used to end (journal.tests).
 - **The generated bridges, trains and weather,** and that painting by load beats painting by looks.
-- **All that the page shows,** including its load percentages and the closing notice, and that each button and key gives the right order.
+- **All that the page shows,** including its load percentages and the words of the closing notice, and that each button and key gives the right order.
 
 A few things are checked as the game runs, and stop it with an error if they're wrong: that an order or an addition to the list names a beam that exists, that a crew is found for an order that's taken, that a new game's beams fit its design, and that the calculated forces are numbers.
 

@@ -17,6 +17,9 @@ pub fn Departure.is_held(self) -> Bool { @percent > 100 }
 // A hold puts back the trains behind it. If it has no end yet, they're timed as if it ended at
 // once.
 pub fn departures(game: Game) -> List<Departure> {
+  // The closing notice names the first card's train and beam.
+  claim if game.line == :closed { result.first() is some(last) and is_overload(game, last) }
+
   var found = List<Departure>()
   var hour = if game.line is :due(due_hour) { due_hour } else { game.hour }
   for place in 0..survey.trains_ahead {
@@ -35,12 +38,23 @@ fn game_at_hour(take game: Game, hour: Int) -> Game {
 }
 
 fn departure(game: Game, number: Int, hour: Int) -> Departure {
+  claim if game.line == :closed and number == game.carried and hour == game.hour {
+    is_overload(game, result)
+  }
+
   train = trains.numbered(game.design.seed, number)
   beams = beams_at_hour(game, hour)
   strengths = List.filled_by(beams.size, at => beams[at].strength(game.design.strengths[at]))
+  prove if hour == game.hour { strengths == game.strengths }
+  forces = loading.peak_forces(game.design.frame, strengths, train)
+  prove if hour == game.hour and number == game.carried { forces == game.forces }
 
   var found = Departure { number, train, hour, worst: 0, percent: 0 }
-  for at, force in loading.peak_forces(game.design.frame, strengths, train) {
+  for at, force in forces {
+    invariant found.train == trains.numbered(game.design.seed, number)
+    invariant (found.percent > 100) == any done in 0..at { forces[done] > strengths[done] }
+    invariant if found.percent > 100 { 0 <= found.worst < at and forces[found.worst] > strengths[found.worst] }
+
     percent = survey.load_percent(force, strengths[at])
     if percent > found.percent { (found.worst, found.percent) = (at, percent) }
   }
@@ -182,6 +196,13 @@ pub fn release_hour(start: Game) -> Int? {
   }
 
   if game.line == :closed { none } else { game.hour }
+}
+
+// Whether the card has the train that's next, and a beam that it would overload now.
+spec fn is_overload(game: Game, card: Departure) -> Bool {
+  card.train == game.train()
+    and 0 <= card.worst < game.beams.size
+    and game.forces[card.worst] > game.strengths[card.worst]
 }
 
 // The claims need this, since they can't call a method that edits.

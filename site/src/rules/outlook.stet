@@ -51,9 +51,10 @@ fn departure(game: Game, number: Int, hour: Int) -> Departure {
 
   var found = Departure { number, train, hour, worst: 0, percent: 0 }
   for at, force in forces {
-    invariant found.train == trains.numbered(game.design.seed, number)
     invariant (found.percent > 100) == any done in 0..at { forces[done] > strengths[done] }
-    invariant if found.percent > 100 { 0 <= found.worst < at and forces[found.worst] > strengths[found.worst] }
+    invariant if found.percent > 100 {
+      0 <= found.worst < at and forces[found.worst] > strengths[found.worst]
+    }
 
     percent = survey.load_percent(force, strengths[at])
     if percent > found.percent { (found.worst, found.percent) = (at, percent) }

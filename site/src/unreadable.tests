@@ -1,0 +1,59 @@
+// Saved text that's been damaged, or written by hand.
+import test_tabs { BrowserTab, css, wait }
+import ./playing { open_bridge, open_saved, play_until, read_text }
+
+with test_tabs
+
+const notice = "A saved game couldn't be read."
+
+const good_and_bad = `[{"seed":5,"hour":30,"entries":[]},`
+  + `{"seed":1892,"hour":5,"entries":[{"hour":0,"at":3,"order":"blast"}]}]`
+
+fn send_riveters(tab: BrowserTab) {
+  for key in ["f", "r"] { tab.press(key) }
+}
+
+fn standing(tab: BrowserTab) -> Text { read_text(tab, "#carried, #day, #clock") }
+
+test "a good game loads and is kept, though another can't be read" {
+  tab = open_saved(good_and_bad, seed: 5)
+  expect standing(tab) == "10 | Day 2 | 12:00" and tab.is_visible(notice)
+  send_riveters(tab)
+  tab.reload()
+  expect standing(tab) == "10 | Day 2 | 12:00" and tab.is_visible("Recall Ishbel's riveters")
+}
+
+test "a game that can't be read starts afresh, and an order there leaves the others alone" {
+  tab = open_saved(good_and_bad)
+  expect standing(tab) == "0 | Day 1 | 06:00" and tab.is_visible(notice)
+  send_riveters(tab)
+  tab.visit("/?bridge=5")
+  expect standing(tab) == "10 | Day 2 | 12:00" and not tab.is_visible("Recall Ishbel's riveters")
+}
+
+test "a save that's cut short or can't be played gets a notice, which doesn't stop play" {
+  tab = open_saved(
+    each(
+      `[{"seed":1892,"hour":50,"entr`,
+      `[{"seed":1892,"hour":5,"entries":[{"hour":0,"at":99,"order":"paint"}]}]`,
+    )
+  )
+  expect standing(tab) == "0 | Day 1 | 06:00"
+  wait(1m)
+  play_until(tab, "08:00")
+  expect tab.is_visible(notice)
+  tab.reload()
+  expect read_text(tab, "#clock") == "08:00" and not tab.is_visible(notice)
+}
+
+test "the notice is given once, and can be dismissed" {
+  tab = open_saved(good_and_bad)
+  expect tab.count(css(".toast")) == 1
+  tab.click("Dismiss")
+  play_until(tab, "07:00")
+  expect not tab.is_visible(notice)
+}
+
+test "a browser with nothing saved shows no notice" {
+  expect not open_bridge().is_visible(notice) and not open_saved("[]").is_visible(notice)
+}

@@ -98,7 +98,7 @@ The rules below are proved for every game. The proofs cover the code in site/src
 - **Calculating the forces.** That includes which steps of a crossing are checked, how much load a thin beam hands over, and to which beams. Small frames are compared with answers worked out by hand. Generated bridges are compared with a slow model that uses another method and none of the solver's code (least_work.tests): when corroded, through whole games, and with beams missing, whether or not the frame can stand. They have to agree to 0.01 kN before rounding. Both take the bridge to be the same ideal truss.
 - **Who does what on the work list:** which crew takes which coat, what an order or a recall does to crews on list work, and that the other rows keep their order when one is moved or leaves. Whole games of random play are compared with a slow model (foreman.tests).
 - **The rest of the forecasts,** such as the train cards on an open bridge, the rows of the list and all the warnings. Even for the two above, it's only tested that the line under a button is worked out for that button's order. The tests play on and compare.
-- **Storing and loading a game,** the record, finding a new bridge, two tabs at once, and a browser whose storage is full. That includes following a restart, and telling the rule for saves what a tab has seen. Two tabs make random moves and restarts, and miss some of each other's saves (saves.tests).
+- **Storing and loading a game,** the record, finding a new bridge, saves that can't be read, a browser whose storage is full, and two tabs at once. That includes following a restart, and telling the rule for saves what a tab has seen. Two tabs make random moves and restarts, and miss some of each other's saves (saves.tests).
 - **That a game with no touch-up plays as it did before touch-ups were added.** Some whole games are compared with how they used to end (journal.tests).
 - **The generated bridges, trains and weather,** and that painting by load beats painting by looks.
 - **All that the page shows,** including its load percentages and the words of the closing notice, and that each button and key gives the right order.
@@ -123,7 +123,10 @@ A few things are checked as the game runs, and stop it with an error if they're 
 - A tab never forces a save that the browser's storage refused. If another tab has saved since, it shows a notice and saves nothing more until it's reloaded, which loses its unsaved play.
 - A tab that the browser has put to sleep can miss another's saves. It catches up by its next save at the latest, and the order, hour or restart that it was saving is dropped.
 - A restart with nothing played yet is saved only until another bridge is. A tab that sleeps through both keeps the old game, until the new one is played.
-- A saved recall that doesn't fit is skipped. A game with any other order or change to the list that doesn't fit starts afresh.
+- A saved recall that doesn't fit is skipped. A game with any other order or change to the list that doesn't fit can't be played, and starts afresh.
+- So long as the saved text is still a list, each good game in it loads and is kept, and only one that can't be read starts afresh. If it isn't a list, as when it's cut short, they all do.
+- The page says "A saved game couldn't be read." if, as it opens, it can't read the text or any game in it, or can't play this bridge's game. The notice stays until it's dismissed, and doesn't stop play. Nothing is said of another bridge's unplayable game until that bridge is opened.
+- What can't be read is dropped at the next save. A game that can't be played is dropped at its own bridge's next save, and until then it counts as one of the eight.
 - A page from before the work list reads changes to the list as recalls, and drops them when it saves. So reload any tab that has been open since then.
 - A page from before touch-ups can't read any of the saved games once one has a touch-up. If it then saves, it replaces them all, and the browser keeps their text under "games.unread". So reload those tabs too.
 

@@ -129,6 +129,14 @@ pub fn toggle_listed(at: Int) {
   change_list(at, if @current.list.has(at) { :remove } else { :add })
 }
 
+task report_unreadable_game {
+  // The page opens with this bridge's saved game, unless that can't be played.
+  is_unplayable = @saved_journal is some(saved) and saved != @journal
+  if is_unplayable or saves.has_unreadable() {
+    toasts.show("A saved game couldn't be read.", kind: :warning, duration: 0s)
+  }
+}
+
 // If another tab plays this bridge or starts it again, this one stops and keeps up.
 task follow_other_tabs {
   restart on @saved_journal

@@ -92,3 +92,16 @@ test "where the tags can be read at their usual size, they all show at that size
   expect tab.count(css(".load-tag[transform$='scale(1.00)']")) == 46
   expect tab.count(css(".list-mark[transform$='scale(1.00)']")) == 1
 }
+
+test "at any width, and zoomed in or not, the tags and marks can be read" {
+  set_time_limit(300s)
+  tab = open_tagged()
+  if each(false, true) { tab.click("Zoom in") }
+  for width in 360..2000 by 41 {
+    resize(tab, width)
+    expect least_text_height(tab) >= 11.0
+
+    // Tags may touch only at their usual size, where none is left out.
+    expect not has_covered_tag(tab) or tab.count(css(".load-tag[transform$='scale(1.00)']")) == 46
+  }
+}

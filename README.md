@@ -44,7 +44,7 @@ Orders by hand come first. A crew on list work leaves its beam if an order is fo
 
 Each row says when its paint will be dry, or "Not before the bridge closes", or "Rusted through" if it has no steel and no riveters. Every forecast counts what the list will do, supposing no more orders or changes to it, but the line under a button and a crew's "free at" speak of just the one job. "Pause when a crew finishes" doesn't pause for a crew that goes straight on to list work, and "Find the hardest-worked rust" skips listed beams.
 
-The picture marks each listed beam with its row. In a narrow window, the marks and tags are drawn larger, and the tags that fit are shown, from the highest load down. Zooming in brings back the rest.
+The picture marks each listed beam with its row. Where their text would be under 11 pixels high, as in a window less than about 1,410 wide, the marks and tags are drawn larger, and the tags that fit are shown, from the highest load down. Zooming in brings back the rest.
 
 The list is saved with the game, and starting afresh empties it. Once the bridge has closed, it's neither shown nor changed.
 

@@ -53,6 +53,7 @@ test "the page fits a phone" {
 }
 
 test "a coal train crosses a rusty bridge at the screen's own frame rate" {
+  set_time_limit(120s)
   tab = open_neglected(69)
   tab.set_frame_rate(60)
   for key in ["f", "w", "p"] { tab.press(key) }

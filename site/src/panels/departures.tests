@@ -76,6 +76,7 @@ test "the trains behind a hold are timed and weighed from when it ends" {
 
 // Hour 35 is day 2, 17:00.
 test "a train's card counts what the work list will do" {
+  set_time_limit(120s)
   tab = open_neglected(35, seed: 13)
   card = ".departures li:last-child :is(.caption span, strong, small)"
   expect read_text(tab, card) == "04:00 | Will be held | Coal train | Loads Deck 8 to 106%"

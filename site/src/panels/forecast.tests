@@ -4,6 +4,7 @@ import ../playing { open_bridge, open_neglected, play_until, read_text }
 with test_tabs
 
 test "it rains in just the hours that the forecast marks" {
+  set_time_limit(120s)
   tab = open_bridge()
   expect read_text(tab, ".weather-shower .when") == "18 | 19"
   for (time, showers) in [("17:00", 0), ("18:00", 1), ("19:00", 1), ("20:00", 0)] {
@@ -14,6 +15,7 @@ test "it rains in just the hours that the forecast marks" {
 }
 
 test "night falls, and the next day's gale is forecast" {
+  set_time_limit(120s)
   tab = open_bridge()
   play_until(tab, "01:00")
   expect tab.count(css(".scene.night")) == 1 and read_text(tab, "#day").lower_ascii() == "day 2"

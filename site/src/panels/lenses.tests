@@ -5,6 +5,7 @@ with test_tabs
 
 test "the load view gives every beam its figure and its color" {
   tab = open_bridge()
+  tab.resize(1920, 1080)
   expect tab.count(css(".load-tag")) == 0
   tab.click(css("[role=tab]", text: "Peak load"))
   tags = tab.texts(css(".load-tag"))

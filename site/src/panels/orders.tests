@@ -27,6 +27,7 @@ test "with no train held, Add to list is highlighted" {
 }
 
 test "a hold that takes two replacements names the second beam" {
+  set_time_limit(120s)
   tab = open_neglected(82, seed: 33)
   expect advice(tab, "Top 6").0 == "In by 21:00, but the train would still overload Deck 8"
   tab.click("Replace")

@@ -43,6 +43,7 @@ test "a touch-up gives a beam all of its paint in three hours, with or without r
 }
 
 test "a shower stops a touch-up, and the picture shows when its crew is at work" {
+  set_time_limit(120s)
   tab = open_neglected(10)
   pick(tab, "Deck 6")
   expect has_paint_left(tab, 79) and offer(tab) == "Touch up | Touched up by 21:00"

@@ -1,5 +1,5 @@
 // Where the tags and the work list's marks go in the picture. A `scale` of 1 is their usual size,
-// and they're drawn larger on a small screen.
+// and they're drawn larger in a small picture.
 import ../rules/frame { Frame, Point }
 import ./layout
 
@@ -55,11 +55,14 @@ pub fn of_tags(frame: Frame, wanted: [Int], listed: [Int], scale: F64) -> Map<In
   side = mark_width * mark_scale(scale)
   var taken =
     listed.map(at => Patch { middle: of_mark(frame, at, scale), width: side, height: side })
+
+  // Sizes and places are rounded as they're drawn, so an enlarged tag needs a little more room.
+  room = if scale > 1.0 { 1.0 } else { 0.0 }
+  (width, height) = (tag_width * scale + room, tag_height * scale + room)
   var found = Map<Int, Point>()
   for at in wanted {
-    patches = choices(frame, at, listed.has(at), scale)
-      .map(middle => Patch { middle, width: tag_width * scale, height: tag_height * scale })
-
+    patches =
+      choices(frame, at, listed.has(at), scale).map(middle => Patch { middle, width, height })
     clear = patches.first_where(patch => not taken.any(other => other.overlaps(patch)))
     if scale <= 1.0 {
       found[at] = (clear else patches[0]).middle

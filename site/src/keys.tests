@@ -1,4 +1,4 @@
-import test_tabs { css, wait }
+import test_tabs { BrowserTab, css, wait }
 import ./playing { open_bridge, pick, read_text }
 
 with test_tabs
@@ -41,4 +41,20 @@ test "holding L down doesn't take the beam off the list again" {
   tab.key_down("l")
   tab.key_repeat("l")
   expect read_text(tab, "#listing") == "Remove from list"
+}
+
+fn hold(tab: BrowserTab, key: Str, repeats: Int) {
+  tab.key_down(key)
+  for _ in 0..repeats { tab.key_repeat(key) }
+  tab.key_up(key)
+}
+
+test "holding P starts or pauses the clock once, and holding V goes on by one view" {
+  (tab, repeats) = (open_bridge(), each(1..=3))
+  hold(tab, "p", repeats)
+  expect read_text(tab, ".play") == "Pause"
+  hold(tab, "p", repeats)
+  expect tab.is_visible(css(".paused"))
+  hold(tab, "v", repeats)
+  expect read_text(tab, "[role=tab][aria-selected=true]") == "Peak load"
 }

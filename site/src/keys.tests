@@ -1,5 +1,5 @@
 import test_tabs { BrowserTab, css, wait }
-import ./playing { open_bridge, pick, read_text }
+import ./playing { open_bridge, open_saved, pick, read_text }
 
 with test_tabs
 
@@ -57,4 +57,27 @@ test "holding P starts or pauses the clock once, and holding V goes on by one vi
   expect tab.is_visible(css(".paused"))
   hold(tab, "v", repeats)
   expect read_text(tab, "[role=tab][aria-selected=true]") == "Peak load"
+}
+
+test "no shortcut acts on a repeat, even where a new press would" {
+  // Deck 2 has been scraped, and Deck 3 primed.
+  tab = open_saved(
+    `[{"seed":1892,"hour":6,"entries":[{"hour":0,"at":8,"order":"scrape"},`
+      + `{"hour":2,"at":8,"order":"prime"},{"hour":4,"at":3,"order":"scrape"}]}]`
+  )
+  command = commands[each(0..commands.size)]
+  tab.key_down(command.keys)
+  pick(tab, match command.id {
+    :send(:prime) => "Deck 2"
+    :send(:paint) => "Deck 3"
+    :send(:touch_up) => "Top 5"
+    else => "Post 1"
+  })
+
+  before = tab.screen()
+  tab.key_repeat(command.keys)
+  expect tab.screen() == before
+  tab.key_up(command.keys)
+  tab.press(command.keys)
+  expect tab.screen() != before
 }

@@ -28,7 +28,7 @@ While a train is held, the line under Replace gives the first of these that appl
 
 The notice on a closed bridge speaks only of the closing hour. It names the beam on the held train's card, and says how much steel that had left, or that the riveters had it out. If they had another beam out, it names that too.
 
-**How to play**, in the page, has the rest and the keys. There are 9,999 bridges, and an address such as `?bridge=7` gives a friend the same steel, weather and trains. The browser keeps your record, and your games on the last eight bridges that you've played. If a bridge is open in two tabs, each keeps up with what you play in the other, and follows a restart there.
+**How to play**, in the page, has the rest and the keys. Each shortcut acts once for a press, however long it's held. There are 9,999 bridges, and an address such as `?bridge=7` gives a friend the same steel, weather and trains. The browser keeps your record, and your games on the last eight bridges that you've played. If a bridge is open in two tabs, each keeps up with what you play in the other, and follows a restart there.
 
 ## The work list
 

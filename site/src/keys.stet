@@ -22,13 +22,13 @@ var listener = shortcuts.Listener()
 
 pub fn press(key: KeyEvent) {
   chosen = @listener.press(key, commands) else return
+  if key.repeat { return }
+
   match chosen {
     :toggle_pause => session.toggle_pause()
     :next_lens => session.set_lens(Lens.all[(Int(session.lens) + 1) % Lens.all.size])
     :find_urgent => session.select_urgent()
-    :toggle_listed => if not key.repeat and session.selected is some(at) {
-      session.toggle_listed(at)
-    }
+    :toggle_listed => if session.selected is some(at) { session.toggle_listed(at) }
     :send(order) => if session.selected is some(at) { session.send(at, order) }
   }
 }

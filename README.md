@@ -5,7 +5,7 @@ A game in a web page, drawn in HTML and SVG. Salt spray eats at a generated stee
 It's written in Stet, whose pages are experimental, and it has been tried only in Chromium. It needs Node 22.15 or later.
 
     stet run --watch    # serves it at http://127.0.0.1:8080
-    stet test           # runs the tests
+    stet test           # runs the tests, and needs Chromium
     stet prove          # proves the claims
     stet release        # writes the site to site/dist
 
@@ -64,7 +64,7 @@ The rules below are proved for every game. The proofs cover the code in site/src
 
 - **A train is held whenever the calculated forces would overload any beam,** and only then. The forces are always for that train, and for the steel that's there now. Each is the greatest pull or squeeze at any step of the train's crossing.
 - **The bridge closes when a train has waited 12 hours and still can't cross,** no sooner and no later. After that, nothing in the game can change.
-- **On a closed bridge, the first card has the train that was held, and a beam that it would overload** at the closing. The closing notice names those two.
+- **On a closed bridge, the first card has the train that was held, and a beam that it would overload** at the closing. That the closing notice names those two is only tested.
 - **The score goes up by one for each crossing,** and in no other way. A crossing takes an hour, and the next train is due two hours after it.
 
 **Paint and steel**
@@ -90,8 +90,8 @@ The rules below are proved for every game. The proofs cover the code in site/src
 
 - **Two forecasts come true,** if you give that order and no other, and leave the list alone. If the line under Replace says "The train can cross at 21:00", it crosses then. If the line under Touch up says "Touched up by 09:00", the bridge is open then, and the beam has 100% of its paint.
 - **No beam is said to hand over a negative load,** or to take up its own.
-- **A save never replaces a game that has an hour or an order that the saving tab hasn't seen,** unless that game can't be played. Such a save changes nothing.
-- **Any other save keeps its game, and the games on the last seven other bridges.** A bridge that's only been looked at pushes none of them out, and the search for a new bridge never picks one that has a saved game.
+- **A save never replaces a game that has an hour or an order that the saving tab hasn't seen,** unless that game can't be played. Such a save is refused, and changes nothing. That a tab which is up to date is never refused is only tested.
+- **A save that isn't refused keeps its game, and the games on the last seven other bridges.** A bridge that's only been looked at pushes none of them out, and the search for a new bridge never picks one that has a saved game.
 
 ### What's only tested
 

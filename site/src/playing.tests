@@ -22,6 +22,17 @@ pub fn open_neglected(hours: Int, seed: Seed = 1892) -> BrowserTab {
   open_saved(json.encode([Journal { seed, hour: hours }]), seed: seed)
 }
 
+// The latest saved game, or a blank one on the first bridge if nothing is saved.
+pub fn saved_game(tab: BrowserTab) -> Journal {
+  text = tab.stored(:local, "games") else return Journal { seed: 1892 }
+  json.decode<List<Journal>>(text)[0]
+}
+
+// Saves the latest game at another hour, as if another tab had played on with no more moves.
+pub fn skip_to(tab: BrowserTab, hour: Int) {
+  tab.store(:local, "games", json.encode([Journal { ..saved_game(tab), hour }]))
+}
+
 pub fn read_text(tab: BrowserTab, selector: Str) -> Text { tab.texts(css(selector)).join(" | ") }
 
 // Runs the clock until it shows this time, and pauses it.
@@ -39,6 +50,11 @@ pub fn pick(tab: BrowserTab, beam: Str) {
 pub fn give_order(tab: BrowserTab, beam: Str, order: Str) {
   tab.click(css(".member[aria-label='{beam}']"))
   tab.click(css(".orders button", text: order))
+}
+
+// Orders Replace on the hardest-worked rust.
+pub fn send_riveters(tab: BrowserTab) {
+  for key in ["f", "r"] { tab.press(key) }
 }
 
 // Runs the clock until it stops by itself, as it does for a held train or a closed bridge.

@@ -3,7 +3,7 @@ import random
 import test_tabs { BrowserTab, css, open_tab, wait }
 import ./playing {
   give_order, open_bridge, open_neglected, open_saved, play_until, play_until_stopped, read_text,
-  rows,
+  rows, saved_game, send_riveters, skip_to,
 }
 import ./rules/design { Seed }
 import ./rules/journal { Journal }
@@ -41,11 +41,6 @@ test "a save that makes no sense gives a fresh game, which is then saved" {
   expect read_text(tab, "#clock") == "08:00"
 }
 
-fn send_riveters_on(tab: BrowserTab, seed: Int) {
-  tab.visit("/?bridge={seed}")
-  for key in ["f", "r"] { tab.press(key) }
-}
-
 fn has_game_on(tab: BrowserTab, seed: Int) -> Bool {
   tab.visit("/?bridge={seed}")
   tab.is_visible("Recall Ishbel's riveters")
@@ -54,11 +49,16 @@ fn has_game_on(tab: BrowserTab, seed: Int) -> Bool {
 test "eight games are kept, and a ninth drops the one that was played longest ago" {
   set_time_limit(120s)
   tab = open_bridge()
-  for seed in 1..=8 { send_riveters_on(tab, seed) }
+  for seed in 1..=8 {
+    tab.visit("/?bridge={seed}")
+    send_riveters(tab)
+  }
+
   expect has_game_on(tab, 1)
   for key in ["f", "w"] { tab.press(key) }
 
-  send_riveters_on(tab, 9)
+  tab.visit("/?bridge=9")
+  send_riveters(tab)
   for seed in 1..=9 { expect has_game_on(tab, seed) == (seed != 2) }
 }
 
@@ -83,11 +83,6 @@ test "a tab that was left open doesn't undo what was played in another" {
   expect read_text(forgotten, "#clock, .roster small button") == "10:00 | Post 1 | Deck 2"
 }
 
-fn saved_game(tab: BrowserTab) -> Journal {
-  text = tab.stored(:local, "games") else return Journal { seed: 1892 }
-  json.decode<List<Journal>>(text)[0]
-}
-
 test "whatever two tabs do on one bridge, its saved game only grows, and both show it" {
   set_time_limit(120s)
   tabs = [open_bridge(), open_bridge()]
@@ -107,13 +102,10 @@ test "whatever two tabs do on one bridge, its saved game only grows, and both sh
   for tab in tabs { expect read_text(tab, "#clock, .roster small") == shown }
 }
 
+const past_closing = 999
+
 fn list_two_beams(tab: BrowserTab) {
   for key in ["f", "l", "f", "l"] { tab.press(key) }
-}
-
-// As if another tab had played on.
-fn skip_to_closing(tab: BrowserTab) {
-  tab.store(:local, "games", json.encode([Journal { ..saved_game(tab), hour: 999 }]))
 }
 
 test "a second tab follows a restart, though the new game opens as the old one did" {
@@ -142,7 +134,7 @@ test "a second tab follows one restart after another, with no orders in any game
   set_time_limit(120s)
   (first, second) = (open_bridge(), open_bridge())
   for _ in 0..2 {
-    skip_to_closing(first)
+    skip_to(first, past_closing)
     expect second.is_visible("Bridge closed")
     first.click("Try it again")
     expect read_text(second, "#day, .masthead dd") == "0 | 27 | Day 1 | 06:00"
@@ -176,7 +168,7 @@ fn make_random_move(tab: BrowserTab, edit rng: random.Rng) {
       wait(3s)
       if read_text(tab, ".play") == "Pause" { tab.click("Pause") }
     }
-    else => skip_to_closing(tab)
+    else => skip_to(tab, past_closing)
   }
 }
 
@@ -282,8 +274,8 @@ test "looking through new bridges drops none of eight saved games" {
 
 test "a game that was begun at the plain address is still there after a reload" {
   tab = open_tab("/")
-  for key in ["f", "r"] { tab.press(key) }
-  send_riveters_on(open_bridge(), 7)
+  send_riveters(tab)
+  send_riveters(open_bridge(seed: 7))
   tab.reload()
   expect read_text(tab, "#bridge-name").ends_with("No. 1892")
 }

@@ -2,7 +2,7 @@
 import json
 import random
 import test_tabs { BrowserTab, css, wait }
-import ./playing { open_bridge, open_saved, play_until, read_text }
+import ./playing { open_bridge, open_saved, play_until, read_text, send_riveters }
 import ./rules/journal { Entry, Journal }
 
 with test_tabs
@@ -11,10 +11,6 @@ const notice = "A saved game couldn't be read."
 
 const good_and_bad = `[{"seed":5,"hour":30,"entries":[]},`
   + `{"seed":1892,"hour":5,"entries":[{"hour":0,"at":3,"order":"blast"}]}]`
-
-fn send_riveters(tab: BrowserTab) {
-  for key in ["f", "r"] { tab.press(key) }
-}
 
 fn standing(tab: BrowserTab) -> Text { read_text(tab, "#carried, #day, #clock") }
 

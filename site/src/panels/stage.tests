@@ -31,12 +31,18 @@ test "each listed beam is marked with its row, until the bridge closes" {
   expect tab.count(css(".list-mark")) == 0
 }
 
-test "on a phone the marks and tags are large enough to read, and zooming in shows every tag" {
-  set_time_limit(120s)
+// Day 4, 04:00, with a mark on Deck 3 and a load for every beam.
+fn open_tagged(is_on_phone: Bool = false) -> BrowserTab {
   tab = open_neglected(70)
-  tab.resize(360, 740)
+  if is_on_phone { tab.resize(360, 740) }
   add_to_list(tab, ["Deck 3"])
   tab.click("Peak load")
+  tab
+}
+
+test "on a phone the marks and tags are large enough to read, and zooming in shows every tag" {
+  set_time_limit(120s)
+  tab = open_tagged(is_on_phone: true)
   for pin in [css(".list-mark text"), css(".load-tag:first-child text")] {
     expect tab.bounding_box(pin).height >= 12.0
   }
@@ -45,14 +51,6 @@ test "on a phone the marks and tags are large enough to read, and zooming in sho
   expect not tab.overflows_horizontally(css("html"))
   for _ in 0..2 { tab.click("Zoom in") }
   expect becomes_true(2s, () => tab.count(css(".load-tag")) == 46)
-}
-
-// Day 4, 04:00, with a mark on Deck 3 and a load for every beam.
-fn open_tagged() -> BrowserTab {
-  tab = open_neglected(70)
-  add_to_list(tab, ["Deck 3"])
-  tab.click("Peak load")
-  tab
 }
 
 fn resize(tab: BrowserTab, width: Int) {

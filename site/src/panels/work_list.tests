@@ -2,7 +2,7 @@ import json
 import test_tabs { BrowserTab, css }
 import ../playing {
   add_to_list, give_order, open_bridge, open_neglected, open_saved, painters, pick, play_until,
-  play_until_stopped, read_text, rows,
+  play_until_stopped, read_text, rows, skip_to,
 }
 import ../rules/game { Game }
 import ../rules/helpers { dozen }
@@ -106,13 +106,6 @@ test "beams with dry paint wait for it to wear through" {
   expect painters(tab) == "Scraping Brace 8a · free at 18:00 | Ready for orders"
 }
 
-// Opens the saved game at another hour, as if nothing more had been done until then.
-fn skip_to(tab: BrowserTab, hour: Int) {
-  saved = json.decode<List<Journal>>(tab.stored(:local, "games") else panic("nothing is saved"))
-  tab.store(:local, "games", json.encode([Journal { ..saved[0], hour }]))
-  tab.reload()
-}
-
 test "a full list refuses a beam, survives reloading, and goes when the bridge closes" {
   set_time_limit(120s)
   tab = open_listed(dozen)
@@ -126,10 +119,12 @@ test "a full list refuses a beam, survives reloading, and goes when the bridge c
 
   for (hour, done) in [(0, 0), (9, 2), (22, 4), (25, 10), (26, 12)] {
     skip_to(tab, hour)
+    tab.reload()
     expect rows(tab) == foretold[done..]
   }
 
   skip_to(tab, 141)
+  tab.reload()
   play_until_stopped(tab)
   expect read_text(tab, "#carried, #day, #clock").lower_ascii() == "43 | day 7 | 04:00"
   expect tab.count(css(".work-list")) == 0

@@ -35,21 +35,13 @@ test "L lists a beam or removes it, and F skips the beams that are listed" {
   expect read_text(tab, ".roster small button") == "Deck 3 | Brace 4b"
 }
 
-test "holding L down doesn't take the beam off the list again" {
-  tab = open_bridge()
-  tab.press("f")
-  tab.key_down("l")
-  tab.key_repeat("l")
-  expect read_text(tab, "#listing") == "Remove from list"
-}
-
 fn hold(tab: BrowserTab, key: Str, repeats: Int) {
   tab.key_down(key)
   for _ in 0..repeats { tab.key_repeat(key) }
   tab.key_up(key)
 }
 
-test "holding P starts or pauses the clock once, and holding V goes on by one view" {
+test "holding P starts or pauses the clock once, V goes on by one view, and L lists a beam" {
   (tab, repeats) = (open_bridge(), each(1..=3))
   hold(tab, "p", repeats)
   expect read_text(tab, ".play") == "Pause"
@@ -57,6 +49,9 @@ test "holding P starts or pauses the clock once, and holding V goes on by one vi
   expect tab.is_visible(css(".paused"))
   hold(tab, "v", repeats)
   expect read_text(tab, "[role=tab][aria-selected=true]") == "Peak load"
+  tab.press("f")
+  hold(tab, "l", repeats)
+  expect read_text(tab, "#listing") == "Remove from list"
 }
 
 test "no shortcut acts on a repeat, even where a new press would" {

@@ -32,15 +32,6 @@ test "each bridge keeps its own game, and the plain address opens the latest" {
   expect read_text(open_bridge(seed: 5), "#clock") == "08:00"
 }
 
-test "a save that makes no sense gives a fresh game, which is then saved" {
-  impossible = `[{"seed":1892,"hour":5,"entries":[{"hour":0,"at":99,"order":"paint"}]}]`
-  tab = open_saved(each("rubbish", impossible))
-  expect read_text(tab, "#clock") == "06:00"
-  play_until(tab, "08:00")
-  tab.reload()
-  expect read_text(tab, "#clock") == "08:00"
-}
-
 fn has_game_on(tab: BrowserTab, seed: Int) -> Bool {
   tab.visit("/?bridge={seed}")
   tab.is_visible("Recall Ishbel's riveters")

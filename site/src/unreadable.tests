@@ -30,9 +30,10 @@ test "a game that can't be read starts afresh, and an order there leaves the oth
   expect standing(tab) == "10 | Day 2 | 12:00" and not tab.is_visible("Recall Ishbel's riveters")
 }
 
-test "a save that's cut short or can't be played gets a notice, which doesn't stop play" {
+test "a save that can't be read or played gets a notice, which doesn't stop play" {
   tab = open_saved(
     each(
+      "rubbish",
       `[{"seed":1892,"hour":50,"entr`,
       `[{"seed":1892,"hour":5,"entries":[{"hour":0,"at":99,"order":"paint"}]}]`,
     )

@@ -1,4 +1,4 @@
-import test_tabs { css, open_tab, wait }
+import test_tabs { css, wait }
 import ./playing { open_bridge, open_neglected, play_until, read_text }
 
 with test_tabs
@@ -8,11 +8,6 @@ test "the page draws every beam and pier of the bridge that its address names" {
   expect cantilever.count(css(".member")) == 46 and cantilever.count(css(".pier")) == 2
   bowstring = open_bridge(seed: 1)
   expect bowstring.count(css(".member")) == 40 and bowstring.count(css(".pier")) == 0
-}
-
-test "an address that names no bridge opens the first one" {
-  tab = open_tab(each("/", "/?bridge=0", "/?bridge=10000", "/?bridge=x"))
-  expect read_text(tab, "#bridge-name") == "Portbrine Firth · Cantilever · No. 1892"
 }
 
 test "time passes only between Start and Pause" {

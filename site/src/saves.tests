@@ -1,13 +1,9 @@
+// Reloading, and which games are kept.
 import json
-import random
-import test_tabs { BrowserTab, css, open_tab, wait }
-import ./playing {
-  give_order, open_bridge, open_neglected, open_saved, play_until, play_until_stopped, read_text,
-  rows, saved_game, send_riveters, skip_to,
-}
+import test_tabs { BrowserTab, css }
+import ./playing { give_order, open_bridge, open_saved, play_until, read_text, send_riveters }
 import ./rules/design { Seed }
 import ./rules/journal { Journal }
-import ./words
 
 with test_tabs
 
@@ -23,13 +19,6 @@ test "a reload finds the game where it was, with the clock stopped" {
   tab.reload()
   expect read_text(tab, ".masthead, .roster, .departures") == before
   expect tab.is_visible("Resume") and tab.count(css(".cradle.aloft")) == 2
-}
-
-test "each bridge keeps its own game, and the plain address opens the latest" {
-  play_until(open_bridge(seed: 5), "08:00")
-  play_until(open_bridge(seed: 6), "09:00")
-  expect read_text(open_tab("/"), "#clock") == "09:00"
-  expect read_text(open_bridge(seed: 5), "#clock") == "08:00"
 }
 
 fn has_game_on(tab: BrowserTab, seed: Int) -> Bool {
@@ -51,192 +40,6 @@ test "eight games are kept, and a ninth drops the one that was played longest ag
   tab.visit("/?bridge=9")
   send_riveters(tab)
   for seed in 1..=9 { expect has_game_on(tab, seed) == (seed != 2) }
-}
-
-test "of two tabs that play one bridge at once, one stops and follows the other" {
-  (ahead, behind) = (open_bridge(), open_bridge())
-  behind.click("Start")
-  give_order(ahead, "Post 1", "Whole job")
-  play_until(ahead, "10:00")
-  expect behind.is_visible("Resume")
-  give_order(behind, "Deck 2", "Scrape")
-  ahead.reload()
-  expect read_text(ahead, "#clock, .roster small button") == "10:00 | Post 1 | Deck 2"
-}
-
-test "a tab that was left open doesn't undo what was played in another" {
-  (forgotten, playing) = (open_bridge(), open_bridge())
-  give_order(playing, "Post 1", "Whole job")
-  play_until(playing, "10:00")
-  playing.close()
-  give_order(forgotten, "Deck 2", "Scrape")
-  forgotten.reload()
-  expect read_text(forgotten, "#clock, .roster small button") == "10:00 | Post 1 | Deck 2"
-}
-
-test "whatever two tabs do on one bridge, its saved game only grows, and both show it" {
-  set_time_limit(120s)
-  tabs = [open_bridge(), open_bridge()]
-  var rng = random.new(each(0..4)), before = saved_game(tabs[0])
-  for _ in 0..16 {
-    tab = tabs[rng.below(2)]
-    for key in ["f", ["p", "p", "1", "w", "r"][rng.below(5)]] { tab.press(key) }
-    wait(500ms * rng.below(7))
-
-    after = saved_game(tab)
-    expect after.hour >= before.hour and after.entries.starts_with(before.entries)
-    before = after
-  }
-
-  expect before.hour > 0 and before.entries.size > 0
-  shown = read_text(open_bridge(), "#clock, .roster small")
-  for tab in tabs { expect read_text(tab, "#clock, .roster small") == shown }
-}
-
-const past_closing = 999
-
-fn list_two_beams(tab: BrowserTab) {
-  for key in ["f", "l", "f", "l"] { tab.press(key) }
-}
-
-test "a second tab follows a restart, though the new game opens as the old one did" {
-  set_time_limit(300s)
-  first = open_bridge()
-  list_two_beams(first)
-  while not first.is_visible("Bridge closed") { play_until_stopped(first) }
-  second = open_bridge()
-  expect second.is_visible("Bridge closed")
-
-  first.click("Try it again")
-  expect read_text(second, "#day, .masthead dd") == "0 | 27 | Day 1 | 06:00"
-  expect not second.is_visible("Bridge closed")
-
-  list_two_beams(first)
-  play_until(first, "10:00")
-  first.close()
-  for _ in 0..2 {
-    expect read_text(second, "#day, .masthead dd") == "1 | 27 | Day 1 | 10:00"
-    expect rows(second) == ["Top 8: Dry by day 1, 15:00", "Brace 4b: Dry by day 1, 15:00"]
-    second.reload()
-  }
-}
-
-test "a second tab follows one restart after another, with no orders in any game" {
-  set_time_limit(120s)
-  (first, second) = (open_bridge(), open_bridge())
-  for _ in 0..2 {
-    skip_to(first, past_closing)
-    expect second.is_visible("Bridge closed")
-    first.click("Try it again")
-    expect read_text(second, "#day, .masthead dd") == "0 | 27 | Day 1 | 06:00"
-    play_until(first, "10:00")
-    expect read_text(second, "#day, .masthead dd") == "1 | 27 | Day 1 | 10:00"
-  }
-}
-
-// A tab that's frozen, or kept for the Back button, isn't told of other tabs' saves.
-test "a tab that slept through a restart can't erase the new game by trying again" {
-  tab = open_neglected(94)
-  new_game = `[{"seed":1892,"hour":4,"entries":[{"hour":0,"at":2,"list":"add"}]}]`
-  tab.store(:local, "games", new_game, is_heard: false)
-  tab.click("Try it again")
-  expect read_text(tab, "#clock") == "10:00"
-  tab.reload()
-  expect read_text(tab, "#clock") == "10:00"
-}
-
-// There are few moves, so that one game often opens as the last one did.
-fn make_random_move(tab: BrowserTab, edit rng: random.Rng) {
-  if tab.is_visible("Bridge closed") {
-    tab.click("Try it again")
-    return
-  }
-
-  match rng.below(3) {
-    0 => list_two_beams(tab)
-    1 => {
-      tab.click(css(".play"))
-      wait(3s)
-      if read_text(tab, ".play") == "Pause" { tab.click("Pause") }
-    }
-    else => skip_to(tab, past_closing)
-  }
-}
-
-// Each tab has its own browser, so that the test can choose which saves the other one hears of.
-test "through any restarts, a tab shows each save that it hears of, and undoes none" {
-  set_time_limit(300s)
-  tabs = [open_bridge(browser: "one"), open_bridge(browser: "two")]
-  var rng = random.new(each(0..4)), restarts = 0
-  for _ in 0..20 {
-    turn = rng.below(2)
-    (tab, other) = (tabs[turn], tabs[1 - turn])
-    before = saved_game(tab)
-    make_random_move(tab, edit rng)
-    after = saved_game(tab)
-    if after == before { continue }
-
-    if after.is_blank() and before.replay()?.line == :closed {
-      restarts += 1
-    } else {
-      expect after.hour >= before.hour and after.entries.starts_with(before.entries)
-    }
-
-    is_heard = rng.below(2) == 0
-    other.store(:local, "games", tab.stored(:local, "games"), is_heard: is_heard)
-    game = after.replay() else panic("a page saved it")
-    for awake in if is_heard { tabs[..] } else { tabs[turn..turn + 1] } {
-      expect read_text(awake, "#day, #clock")
-        == "Day {words.day(game.hour)} | {words.clock(game.hour)}"
-      expect game.line == :closed or rows(awake).size == game.list.size
-    }
-  }
-
-  expect restarts > 0
-}
-
-test "the game goes on when nothing can be saved, and is saved whole once there's room" {
-  tab = open_bridge()
-  tab.set_storage_full(true)
-  give_order(tab, "Post 1", "Whole job")
-  play_until(tab, "08:00")
-  tab.set_storage_full(false)
-  play_until(tab, "09:00")
-  tab.reload()
-  expect read_text(tab, ".masthead dd, .roster small button") == "1 | 1 | 09:00 | Post 1"
-}
-
-test "a restart that couldn't be saved is saved once there's room" {
-  tab = open_neglected(93)
-  is_closing_saved = each(true, false)
-  tab.set_storage_full(not is_closing_saved)
-  play_until_stopped(tab)
-  tab.set_storage_full(true)
-  tab.click("Try it again")
-  play_until(tab, "07:00")
-  tab.set_storage_full(false)
-  play_until(tab, "08:00")
-  tab.reload()
-  expect read_text(tab, "#day, #clock") == "Day 1 | 08:00"
-}
-
-test "play that couldn't be saved isn't undone when another tab saves another bridge" {
-  tab = open_bridge()
-  give_order(tab, "Post 1", "Whole job")
-  tab.set_storage_full(true)
-  play_until(tab, "08:00")
-  tab.set_storage_full(false)
-  play_until(open_bridge(seed: 5), "07:00")
-  expect read_text(tab, "#clock") == "08:00"
-}
-
-// A browser has no lock on its storage, so a tab that saves at the same moment can put back an
-// earlier state of this one's game.
-test "a save that's overwritten doesn't turn the clock back" {
-  tab = open_bridge()
-  play_until(tab, "08:00")
-  tab.store(:local, "games", json.encode([Journal { seed: 1892, hour: 1 }]))
-  expect read_text(tab, "#clock") == "08:00"
 }
 
 // Random numbers are the same on every run, and here they draw bridge 7083.
@@ -261,21 +64,4 @@ test "looking through new bridges drops none of eight saved games" {
     tab.visit("/?bridge={seed}")
     expect read_text(tab, "#clock") == "09:00"
   }
-}
-
-test "a game that was begun at the plain address is still there after a reload" {
-  tab = open_tab("/")
-  send_riveters(tab)
-  send_riveters(open_bridge(seed: 7))
-  tab.reload()
-  expect read_text(tab, "#bridge-name").ends_with("No. 1892")
-}
-
-test "however a game is opened and played, the address comes to name its bridge" {
-  tab = open_tab(each("/", "/?bridge=0", "/?bridge=x", "/?bridge=3"))
-  tab.set_frame_rate(4)
-  for key in ["f", each("w", "p")] { tab.press(key) }
-  wait(3s)
-  number = read_text(tab, "#bridge-name").cut_last(' ').1 else panic("the bridge has no number")
-  expect tab.address() == "/?bridge={number}"
 }

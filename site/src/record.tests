@@ -1,6 +1,6 @@
 import json
-import test_tabs { BrowserTab }
-import ./playing { open_bridge, open_neglected, play_until_stopped, read_text }
+import test_tabs { BrowserTab, wait }
+import ./playing { open_bridge, open_neglected, play_until, play_until_stopped, read_text }
 import ./rules/journal { Journal }
 
 with test_tabs
@@ -53,4 +53,26 @@ test "the record covers the score, whether the game was loaded or came from anot
   }
 
   expect read_text(tab, "#carried, #record") == "{trains} | {trains}"
+}
+
+test "a closed bridge's score is still the record in the next game" {
+  tab = open_neglected(last_open_hour)
+  play_until_stopped(tab)
+  tab.click("Try it again")
+  wait(10s)
+  expect read_text(tab, ".masthead dd") == "0 | 27 | 06:00"
+  play_until(tab, "08:00")
+  expect read_text(tab, ".masthead dd") == "1 | 27 | 08:00"
+  tab.reload()
+  expect read_text(tab, "#record") == "27"
+}
+
+test "two tabs that play at once keep the better score" {
+  set_time_limit(120s)
+  (fast, slow) = (open_bridge(seed: 1), open_bridge(seed: 2))
+  slow.click("Start")
+  play_until(fast, "17:00")
+  wait(5s)
+  expect read_text(slow, "#carried") == "2"
+  expect read_text(slow, "#record") == "4" and read_text(fast, "#record") == "4"
 }

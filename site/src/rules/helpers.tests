@@ -2,6 +2,7 @@
 import random
 import ./beam { Beam }
 import ./crews { Order }
+import ./design { Design }
 import ./game { Game }
 
 pub fn find(game: Game, name: Str) -> Int {
@@ -23,6 +24,12 @@ pub fn sound_except(name: Str, beam: Beam) -> Game {
 }
 
 pub fn sound() -> Game { sound_except("Top 1", everlasting) }
+
+// Thins every member by a different amount.
+pub fn corroded(design: Design) -> List<Int> {
+  var rng = random.new(design.seed)
+  design.strengths.map(strength => strength * (1 + rng.below(100)) / 100)
+}
 
 pub fn add_all(edit game: Game, names: [Str]) {
   for name in names { game.add_to_list(find(game, name)) }

@@ -1,4 +1,4 @@
-// A slow model of the forces, which shares no code with statics.stet, linear.stet or loading.stet.
+// A slow model of the forces, which shares no code with statics.stet or loading.stet.
 //
 // They find how far the joints move. This works the other way: of all the sets of forces that
 // balance at the joints, it finds the one that stores the least energy, which is the one that a

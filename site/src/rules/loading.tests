@@ -1,4 +1,6 @@
+import ./design { Design, Seed }
 import ./frame { Joint, Member, Point }
+import ./helpers { corroded }
 
 // A king-post truss of two panels. A load P on its middle joint puts P in the post, 5P/6 in each
 // rafter and 2P/3 in the deck.
@@ -43,4 +45,22 @@ test "an exact half rounds down, however much steel there is" {
   for post in 0..2000 {
     expect peak_forces(king_post, [2000, 1900, 1800, 1700, post], train)[4] == 1591
   }
+}
+
+test "no force between two steps is greater than the peak" (seed: Seed, tenths: u8) {
+  (design, train) = (Design(seed), trains.numbered(seed, 3))
+  solver = Solver(design.frame, corroded(design))
+  peaks = peak_forces(design.frame, corroded(design), train)
+  for i, force in forces_at(design.frame, solver, train, F64(tenths) / 10.0) {
+    expect force.abs() <= F64(peaks[i]) + 0.5
+  }
+}
+
+test "the forces can be worked out however many beams are missing" (seed: Seed, gaps: u64) {
+  design = Design(seed)
+  strengths = List.filled_by(design.strengths.size, i => {
+    if (gaps >> i) & 1 == 1 { 0 } else { design.strengths[i] }
+  })
+
+  expect peak_forces(design.frame, strengths, trains.numbered(seed, 3)).sum() > 0
 }

@@ -1,4 +1,8 @@
+import ./design { Design, Seed }
 import ./frame { Joint, Member }
+import ./helpers { corroded }
+import ./loading
+import ./trains
 
 // A weight hangs from three bars: one straight up, 4 m long, and two of 5 m that lean either way.
 const hanger = Frame {
@@ -56,4 +60,30 @@ test "a weight that's free to swing hangs straight, and asks nothing of the miss
   expect forces([0, 1000, 0], 1000.0) == [0.0, 1000.0, 0.0]
   moved = Solver(hanger, [0, 1000, 0]).movements([1000.0])[0]
   expect moved.x.is_near(0.0, 1.0e-9) and moved.y.is_near(-4.0 / 1400.0, 1.0e-9)
+}
+
+// What's left over at each joint when the members' pulls and the loads are added up.
+fn imbalances(frame: Frame, loads: [F64], forces: [F64]) -> List<Point> {
+  var totals = List.filled(frame.joints.size, Point {})
+  for joint, load in loads { totals[joint].y -= load }
+  for i, member in frame.members {
+    for (near, far) in [(member.from, member.to), (member.to, member.from)] {
+      (here, there) = (frame.joints[near].at, frame.joints[far].at)
+      totals[near].x += forces[i] * (there.x - here.x) / here.distance(there)
+      totals[near].y += forces[i] * (there.y - here.y) / here.distance(there)
+    }
+  }
+
+  totals
+}
+
+test "the forces balance at every joint of a corroded bridge" (seed: Seed, tenths: u8) {
+  design = Design(seed)
+  loads = loading.train_loads(design.frame, trains.numbered(seed, 3), F64(tenths) / 10.0)
+  forces = Solver(design.frame, corroded(design)).forces(loads)
+  for i, left_over in imbalances(design.frame, loads, forces) {
+    support = design.frame.joints[i].support
+    expect support == :pin or left_over.x.abs() < 0.001
+    expect support != :free or left_over.y.abs() < 0.001
+  }
 }

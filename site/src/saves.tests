@@ -1,7 +1,10 @@
 // Reloading, and which games are kept.
 import json
 import test_tabs { BrowserTab, css }
-import ./playing { give_order, open_bridge, open_saved, play_until, read_text, send_riveters }
+import ./playing {
+  add_to_list, give_order, open_bridge, open_saved, play_until, read_text, rows, saved_game,
+  send_riveters,
+}
 import ./rules/design { Seed }
 import ./rules/journal { Journal }
 
@@ -64,4 +67,34 @@ test "looking through new bridges drops none of eight saved games" {
     tab.visit("/?bridge={seed}")
     expect read_text(tab, "#clock") == "09:00"
   }
+}
+
+test "each kind of move is saved in just these words" {
+  tab = open_bridge()
+  add_to_list(tab, ["Top 8", "Brace 4b"])
+  tab.click("Move Brace 4b up")
+  give_order(tab, "Post 1", "Replace")
+  tab.click("Recall Ishbel's riveters")
+  play_until(tab, "07:00")
+  tab.click("Remove Top 8")
+  expect rows(tab) == ["Brace 4b: Dry by day 1, 15:00"]
+  expect read_text(tab, "#spares strong") == "2 spare beams"
+
+  entries = `[{"hour":0,"at":36,"list":"add"},{"hour":0,"at":15,"list":"add"},`
+    + `{"hour":0,"at":15,"list":{"move":0}},{"hour":0,"at":2,"order":"replace"},`
+    + `{"hour":0,"at":2},{"hour":1,"at":36,"list":"remove"}]`
+  id = saved_game(tab).id else panic("a new game has an id")
+  expect tab.stored(:local, "games")
+    == `[{"seed":1892,"hour":1,"entries":` + entries + `,"id":"` + id + `"}]`
+}
+
+test "an entry with an order and a change to the list plays as the order, and is saved as it was" {
+  entries = `"entries":[{"hour":0,"at":36,"order":"scrape","list":"add"}]`
+  tab = open_saved(`[{"seed":1892,"hour":0,` + entries + `}]`)
+  expect tab.count(css(".toast")) == 0 and rows(tab).is_empty()
+  expect read_text(tab, ".crew-morag small") == "Scraping Top 8 · free at 08:00"
+  expect tab.is_visible("Recall Morag's painters")
+
+  play_until(tab, "07:00")
+  expect tab.stored(:local, "games") == `[{"seed":1892,"hour":1,` + entries + `}]`
 }

@@ -3,7 +3,7 @@ import json
 import random
 import test_tabs { BrowserTab, css, wait }
 import ./playing {
-  give_order, open_bridge, open_neglected, play_until, play_until_stopped, read_text, rows,
+  give_order, open_bridge, open_neglected, pick, play_until, play_until_stopped, read_text, rows,
   saved_game, skip_to,
 }
 import ./rules/journal { Journal }
@@ -160,4 +160,38 @@ test "a save that's overwritten doesn't turn the clock back" {
   play_until(tab, "08:00")
   tab.store(:local, "games", json.encode([Journal { seed: 1892, hour: 1 }]))
   expect read_text(tab, "#clock") == "08:00"
+}
+
+// Hour 93 is day 5, 03:00.
+test "a restart keeps the settings, and drops the picked beam only in its own tab" {
+  (first, second) = (open_neglected(93), open_bridge())
+  pick(second, "Deck 3")
+  first.click("Peak load")
+  first.click("Pause when a crew finishes")
+  pick(first, "Top 8")
+  play_until_stopped(first)
+  expect read_text(first, ".verdict").lower_ascii() == "canceled | canceled | canceled | canceled"
+
+  first.click("Try it again")
+  wait(10s)
+  for tab in [first, second] {
+    expect read_text(tab, ".play, #day, #clock") == "Day 1 | 06:00 | Start"
+  }
+
+  expect read_text(first, ".inspector h2") == "Keep the trains running"
+  expect read_text(first, ".segmented [aria-pressed=true]") == "3×"
+  expect read_text(first, "[role=tab][aria-selected=true]") == "Peak load"
+  expect first.is_checked("Pause when a crew finishes")
+  expect read_text(second, ".inspector h2") == "Deck 3"
+}
+
+test "Next bridge asks nothing, and leaves the closed game in other tabs and in storage" {
+  (first, second) = (open_neglected(93), open_bridge())
+  play_until_stopped(first)
+  first.click("Next bridge")
+  expect not read_text(first, "#bridge-name").ends_with("No. 1892")
+  expect read_text(first, "#day, .masthead dd") == "0 | 27 | Day 1 | 06:00"
+  for tab in [second, open_bridge()] {
+    expect tab.is_visible("Bridge closed") and read_text(tab, "#carried") == "27"
+  }
 }

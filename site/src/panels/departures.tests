@@ -85,3 +85,13 @@ test "a train's card counts what the work list will do" {
   play_until(tab, "04:00")
   expect tab.count(css(".signal.clear")) == 1 and tab.count(css(".train.coal")) == 1
 }
+
+// Hour 82 is day 4, 16:00.
+test "the hold notice names three overloaded beams, and counts the rest" {
+  tab = open_neglected(82)
+  give_order(tab, "Deck 1", "Replace")
+  play_until(tab, "17:00")
+  expect read_text(tab, ".hold-notice")
+    == "Coal train held. It would overload Deck 3, Brace 3b, Deck 4 and 5 more. "
+      + "The bridge closes in 11 hours, and a replacement takes 5."
+}

@@ -1,5 +1,5 @@
 import test_tabs { BrowserTab, css }
-import ../playing { give_order, open_bridge, pick, play_until, read_text }
+import ../playing { give_order, open_bridge, open_neglected, pick, play_until, read_text, skip_to }
 
 with test_tabs
 
@@ -135,4 +135,42 @@ test "a beam hands over its load for being thin, and then for being missing" {
     == "Being missing, it carries 978 kN less than a new one would. These take up the most:"
   expect read_text(tab, "#handover li") == "Top 4 +1,525 kN | Deck 4 +1,207 kN | Deck 5 +1,136 kN"
   expect read_text(tab, ".orders p") == "A crew is already here"
+}
+
+test "the panel counts down each coat, and a notice says when primer has rusted over" {
+  set_time_limit(120s)
+  tab = open_bridge()
+  give_order(tab, "Deck 2", "Scrape")
+  play_until(tab, "08:00")
+  expect read_text(tab, "#condition") == "Scraped. It rusts over in 8 hours unless it's primed."
+  tab.click("Prime")
+  play_until(tab, "09:00")
+  expect read_text(tab, "#condition") == "The primer is wet for 3 hours more."
+
+  // Hour 29 is day 2, 11:00.
+  skip_to(tab, 29)
+  expect read_text(tab, "#condition") == "Primed. It rusts over in 1 hour unless it's painted."
+  play_until(tab, "12:00")
+  expect tab.is_visible("Deck 2 rusted over before it was painted.")
+}
+
+// Hour 8 is 14:00.
+test "rain washes off the primer when the panel said that it would" {
+  tab = open_neglected(8)
+  give_order(tab, "Post 1", "Scrape")
+  play_until(tab, "16:00")
+  expect read_text(tab, "#one-coat p") == "Rain at 18:00 will wash off the primer"
+  tab.click("Prime")
+  play_until(tab, "19:00")
+  expect tab.is_visible("Rain washed the primer off Post 1.")
+}
+
+test "a load that's off the scale has a plus sign everywhere but on its tag" {
+  tab = open_bridge(seed: 1)
+  give_order(tab, "Top 1", "Replace")
+  play_until(tab, "07:00")
+  expect read_text(tab, "#load strong") == "999%+"
+  expect read_text(tab, ".register tbody tr:has([aria-label='Show Top 1']) strong") == "999%+"
+  expect read_text(tab, ".departures li:first-child small") == "Loads Top 1 to 999%+"
+  expect tab.texts(css(".load-tag")).has("999%") and not read_text(tab, ".load-tag").contains("+")
 }

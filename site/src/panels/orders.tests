@@ -1,6 +1,6 @@
 import test_tabs { BrowserTab, css }
 import ../playing {
-  add_to_list, open_bridge, open_neglected, painters, pick, play_until, read_text,
+  add_to_list, give_order, open_bridge, open_neglected, painters, pick, play_until, read_text,
 }
 
 with test_tabs
@@ -83,4 +83,23 @@ test "crews on list work stop no order, and each line speaks of its one job" {
     == "Dry by 15:00 | Scraped by 08:00 | In by 11:00. Trains can still cross"
   tab.click("Whole job")
   expect painters(tab) == "Scraping Brace 4b · free at 08:00 | Scraping Top 8 · free at 13:00"
+}
+
+test "after two replacements there's no spare, and R changes nothing" {
+  set_time_limit(120s)
+  tab = open_bridge()
+  give_order(tab, "Post 1", "Replace")
+  play_until(tab, "07:00")
+  expect read_text(tab, "#condition") == "Cut out. It can bear nothing until the new one is in."
+  play_until(tab, "11:00")
+  expect read_text(tab, "#condition") == "New, but rusting by 2.4% a day. It needs all three coats."
+  pick(tab, "Brace 7a")
+  tab.click("Replace")
+  play_until(tab, "16:00")
+
+  expect advice(tab, "Top 8").0 == "No spare beams. One comes every 8 trains"
+  expect tab.is_disabled("Replace")
+  before = (tab.screen(), tab.stored(:local, "games"))
+  tab.press("r")
+  expect (tab.screen(), tab.stored(:local, "games")) == before
 }

@@ -29,6 +29,6 @@ pub fn press(key: KeyEvent) {
     :next_lens => session.set_lens(Lens.all[(Int(session.lens) + 1) % Lens.all.size])
     :find_urgent => session.select_urgent()
     :toggle_listed => if session.selected is some(at) { session.toggle_listed(at) }
-    :send(order) => if session.selected is some(at) { session.send(at, order) }
+    :send(order) => if session.selected is some(at) { session.make_move(at, :send(order)) }
   }
 }

@@ -4,10 +4,10 @@ import router
 import widgets/toasts
 import ./news
 import ./record { Record }
-import ./rules/crews { Order }
 import ./rules/design { Seed, last_seed }
 import ./rules/game { Game }
-import ./rules/journal { Entry, Journal, ListChange }
+import ./rules/journal { Entry, Journal }
+import ./rules/moves { Move }
 import ./rules/outlook
 import ./rules/survey
 import ./saves
@@ -76,12 +76,11 @@ fn save(given_up: Journal? = none) {
   if linked_seed() != @journal.seed { router.replace("?bridge={@journal.seed}") }
 }
 
-// The panel already shows why an order is refused.
-fn carry_out(at: Int, order: Order? = none, list: ListChange? = none) {
-  entry = Entry { hour: @current.hour, at, order, list }
-  entry.apply(edit @current) catch _ { return }
+// The panel already shows why a move is refused.
+pub fn make_move(at: Int, move: Move) {
+  move.apply(edit @current, at) catch _ { return }
   @last_ordered = copy @current
-  @journal.entries.push(entry)
+  @journal.entries.push(Entry(@current.hour, at, move))
   save()
 }
 
@@ -119,14 +118,8 @@ pub fn select(at: Int) { @selected = at }
 
 pub fn select_urgent() { @selected = survey.most_urgent(@current) }
 
-pub fn send(at: Int, order: Order) { carry_out(at, order: order) }
-
-pub fn recall(at: Int) { carry_out(at) }
-
-pub fn change_list(at: Int, change: ListChange) { carry_out(at, list: change) }
-
 pub fn toggle_listed(at: Int) {
-  change_list(at, if @current.list.has(at) { :remove } else { :add })
+  make_move(at, if @current.list.has(at) { :remove_from_list } else { :add_to_list })
 }
 
 task report_unreadable_game {

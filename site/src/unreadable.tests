@@ -81,7 +81,7 @@ test "whatever is beside them, good games load and are kept, and the page says w
   set_time_limit(120s)
   good = [
     Journal { seed: 1, hour: 1 },
-    Journal { seed: 2, hour: 2, entries: [Entry { hour: 1, at: 2, order: :replace }] },
+    Journal { seed: 2, hour: 2, entries: [Entry(1, 2, :send(:replace))] },
     Journal { seed: 3, hour: 3, id: "a" },
   ]
 

@@ -66,9 +66,9 @@ fn replace_during_holds(edit game: Game, edit rng: random.Rng) -> Journal {
     if game.line is :held(since) and game.hour - since >= 7 and rng.below(3) == 0 {
       pools: List<List<Int>> = [game.overloaded(), game.positions(), [find(game, "Deck 1")]]
       beams = pools[rng.below(3)]
-      entry = Entry { hour: game.hour, at: beams[rng.below(beams.size)], order: :replace }
-      entry.apply(edit game) catch _ { continue }
-      entries.push(entry)
+      at = beams[rng.below(beams.size)]
+      game.send(at, :replace) catch _ { continue }
+      entries.push(Entry(game.hour, at, :send(:replace)))
     }
 
     game.advance()

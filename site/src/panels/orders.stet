@@ -63,7 +63,7 @@ view ListButton(at: Int, ...button) {
 view OrderButton(at: Int, order: Order, children: view(), ...button) {
   <button
     disabled={session.current.refusal(at, order) is not none}
-    on.click={session.send(at, order)}
+    on.click={session.make_move(at, :send(order))}
     ...
   >
     children()

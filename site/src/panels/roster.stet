@@ -46,7 +46,7 @@ view CrewRow(crew: Crew) {
         <button
           class="link recall"
           aria-label="Recall {crew.title()}"
-          on.click={session.recall(at)}
+          on.click={session.make_move(at, :recall)}
         >
           "Recall"
         </button>

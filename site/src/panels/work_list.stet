@@ -25,7 +25,7 @@ pub view WorkList() {
         id={at => at}
         name={at => session.current.name_of(at)}
         label="Listed beams"
-        on.move={session.change_list(value.id, :move(value.to.index))}
+        on.move={session.make_move(value.id, :move_in_list(value.to.index))}
       >
         view row(at) { <Row at={at}/> }
       </Sortable>
@@ -66,7 +66,7 @@ view Row(at: Int) {
       <button
         class="icon small ghost"
         aria-label="Remove {@name}"
-        on.click={session.change_list(at, :remove)}
+        on.click={session.make_move(at, :remove_from_list)}
       >
         <Icon name={icons.x}/>
       </button>
@@ -79,7 +79,7 @@ view MoveButton(at: Int, to: Int, children: view(), ...button) {
   <button
     class="icon small ghost"
     aria-disabled={not (0 <= to < session.work_list.size)}
-    on.click={session.change_list(at, :move(to))}
+    on.click={session.make_move(at, :move_in_list(to))}
     ...
   >
     children()

@@ -141,7 +141,7 @@ fn played_until_gap() -> (Journal, Text) {
     if game.line == :closed { panic("the bridge closed first") }
     if game.list.size < 3 and survey.most_urgent(game) is some(at) {
       game.add_to_list(at)
-      journal.entries.push(Entry { hour: game.hour, at, order: none, list: :add })
+      journal.entries.push(Entry(game.hour, at, :add_to_list))
     }
 
     game.advance()

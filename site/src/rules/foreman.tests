@@ -4,7 +4,7 @@ import ./beam { Beam, suits }
 import ./crews { Crew, Order }
 import ./design { Design, Seed }
 import ./game { Game }
-import ./helpers { Move, draw_move, make_move }
+import ./helpers { Turn, draw_turn, take_turn }
 import ./weather
 
 // `by_hand` says of each beam whether its latest job was ordered.
@@ -69,19 +69,22 @@ fn Foreman.wait(edit self) {
 }
 
 // It's none if the move is refused.
-fn Foreman.after(self, at: Int, move: Move, spares: Int) -> Foreman? {
+fn Foreman.after(self, turn: Turn, spares: Int) -> Foreman? {
   var next = copy self
-  others = @list.filter(other => other != at)
-  match move {
-    :add if @list.size < 12 and not @list.has(at) => next.list.push(at)
-    :remove if @list.has(at) => {
-      next.list = others
+  match turn {
+    :make(at, :add_to_list) if @list.size < 12 and not @list.has(at) => next.list.push(at)
+    :make(at, :remove_from_list) if @list.has(at) => {
+      next.list.retain(other => other != at)
       if @is_list_work(at) { next.beams[at].dismiss() }
     }
-    :move(row) if @list.has(at) and row < @list.size =>
+    :make(at, :move_in_list(row)) if @list.has(at) and row < @list.size => {
+      others = @list.filter(other => other != at)
       next.list = others[..row] + [at] + others[row..]
-    :send(order) => if not next.send(at, order, spares) { return none }
-    :recall => if @by_hand[at] and not @beams[at].is_cut_out() { next.beams[at].dismiss() }
+    }
+    :make(at, :send(order)) => if not next.send(at, order, spares) { return none }
+    :make(at, :recall) => if @by_hand[at] and not @beams[at].is_cut_out() {
+      next.beams[at].dismiss()
+    }
     :wait => next.wait()
     else => return none
   }
@@ -96,9 +99,9 @@ test "the crews do just what the model's do, through whole games" (seed: Seed, l
   by_hand = game.beams.map(_ => false)
   var model = Foreman { design: game.design, hour: 0, beams: game.beams, by_hand, list: [] }
   loop {
-    (at, move) = draw_move(game, edit rng)
-    expected = model.after(at, move, game.spares)
-    expect make_move(edit game, at, move) == (expected is not none)
+    turn = draw_turn(game, edit rng)
+    expected = model.after(turn, game.spares)
+    expect take_turn(edit game, turn) == (expected is not none)
     if game.line == :closed { return }
 
     if expected is some(next) { model = next }
@@ -112,8 +115,8 @@ test "rain never spoils a coat from the list, whatever else is ordered" (seed: S
   var is_from_list = game.beams.map(_ => false)
   while game.line != :closed {
     before = copy game.beams
-    (place, move) = draw_move(game, edit rng)
-    _ = make_move(edit game, place, move)
+    turn = draw_turn(game, edit rng)
+    _ = take_turn(edit game, turn)
     for at, was in before {
       has_lost_coat = game.beams[at].surface.coats() < was.surface.coats()
       if not was.surface.is_wet() {

@@ -4,6 +4,7 @@ import ./beam { Beam }
 import ./crews { Order }
 import ./design { Design }
 import ./game { Game }
+import ./moves { Move }
 
 pub fn find(game: Game, name: Str) -> Int {
   game.design.frame.members.find_where(member => member.name == name) else panic("no such beam")
@@ -48,31 +49,28 @@ pub const dozen: List<Str> = [
   "Post 1", "Strut 2", "Brace 7a",
 ]
 
-pub type Move = add | remove | move(row: Int) | send(Order) | recall | wait
+// In random play, each turn either makes a move on a beam or lets an hour pass.
+pub type Turn = make(at: Int, move: Move) | wait
 
 // Most moves are on a listed beam or one that has a crew, so that they get in each other's way.
-pub fn draw_move(game: Game, edit rng: random.Rng) -> (Int, Move) {
+pub fn draw_turn(game: Game, edit rng: random.Rng) -> Turn {
   anywhere = rng.below(game.beams.size)
   near = game.list + game.positions().filter(at => game.beams[at].job is not none)
   at = if near.is_empty() or rng.below(4) == 0 { anywhere } else { near[rng.below(near.size)] }
   match rng.below(16) {
-    0..=2 => (anywhere, :add)
-    3 => (at, :remove)
-    4 => (at, :move(rng.below(game.list.size + 1)))
-    5..=7 => (at, :send(Order.all[rng.below(Order.all.size)]))
-    8 => (at, :recall)
-    else => (at, :wait)
+    0..=2 => :make(anywhere, :add_to_list)
+    3 => :make(at, :remove_from_list)
+    4 => :make(at, :move_in_list(rng.below(game.list.size + 1)))
+    5..=7 => :make(at, :send(Order.all[rng.below(Order.all.size)]))
+    8 => :make(at, :recall)
+    else => :wait
   }
 }
 
-// Returns false if the move is refused.
-pub fn make_move(edit game: Game, at: Int, move: Move) -> Bool {
-  match move {
-    :add => game.add_to_list(at) catch _ { return false }
-    :remove => game.remove_from_list(at) catch _ { return false }
-    :move(row) => game.move_in_list(at, row) catch _ { return false }
-    :send(order) => game.send(at, order) catch _ { return false }
-    :recall => game.recall(at)
+// Returns false if the turn's move is refused.
+pub fn take_turn(edit game: Game, turn: Turn) -> Bool {
+  match turn {
+    :make(at, move) => move.apply(edit game, at) catch _ { return false }
     :wait => game.advance()
   }
 

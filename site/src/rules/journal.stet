@@ -1,23 +1,44 @@
-// A game is saved as the orders that were given. Loading plays them again, so even a journal that
+// A game is saved as the moves that were made. Loading plays them again, so even a journal that
 // was written by hand can only give a game that keeps the rules.
 import json { Json }
 import ./crews { Order }
 import ./design { Seed }
 import ./game { Game }
+import ./moves { Move }
 
-pub type ListChange = add | remove | move(row: Int)
+// A move, the beam that it was made on, and when. The private fields are how the saved text spells
+// the move. They're kept as they were read, so that a game is always written back unchanged.
+pub type Entry {
+  pub readonly hour: Int,
+  pub readonly at: Int,
+  order: Order?,
+  list: ListChange? = none,
+}
 
-// An entry has an order or a change to the work list, and one with neither is a recall.
-pub data Entry { hour: Int, at: Int, order: Order?, list: ListChange? = none }
+pub Entry is Json
 
-// Fails if the game refuses it.
-pub fn Entry.apply(self, edit game: Game) {
+type ListChange = add | remove | move(row: Int)
+
+pub fn Entry.new(hour: Int, at: Int, move: Move) -> Entry {
+  claim result.hour == hour and result.at == at and result.move() == move
+
+  match move {
+    :send(order) => Entry { hour, at, order }
+    :recall => Entry { hour, at, order: none }
+    :add_to_list => Entry { hour, at, order: none, list: :add }
+    :remove_from_list => Entry { hour, at, order: none, list: :remove }
+    :move_in_list(row) => Entry { hour, at, order: none, list: :move(row) }
+  }
+}
+
+// Only text that was written by hand has both an order and a change to the list.
+pub fn Entry.move(self) -> Move {
   match (@order, @list) {
-    (some(order), _) => game.send(@at, order)
-    (none, some(:add)) => game.add_to_list(@at)
-    (none, some(:remove)) => game.remove_from_list(@at)
-    (none, some(:move(row))) => game.move_in_list(@at, row)
-    (none, none) => game.recall(@at)
+    (some(order), _) => :send(order)
+    (none, none) => :recall
+    (none, some(:add)) => :add_to_list
+    (none, some(:remove)) => :remove_from_list
+    (none, some(:move(row))) => :move_in_list(row)
   }
 }
 
@@ -45,7 +66,7 @@ pub fn Journal.replay(self) -> Game? {
     run_until(edit game, entry.hour)
     if entry.hour != game.hour or not (0 <= entry.at < game.beams.size) { return none }
 
-    entry.apply(edit game) catch _ { return none }
+    entry.move().apply(edit game, entry.at) catch _ { return none }
   }
 
   run_until(edit game, @hour)

@@ -1,21 +1,25 @@
 import json
 import random
-import ./helpers { draw_move, make_move, pass }
+import ./helpers { draw_turn, pass, take_turn }
 
-test "a journal gives back the game that it was kept for" (
+// This calls the game's own methods, so that a slip in `Move.apply` can't change both sides.
+test "a journal gives back the game that was played directly" (
   seed: Seed,
-  moves: List<(u8, u8, Order?)>,
+  moves: List<(u8, u8, Move)>,
 ) {
   var game = Game(seed), entries = List<Entry>()
-  for (hours, place, order) in moves {
+  for (hours, place, move) in moves {
     pass(edit game, hours % 4)
     at = Int(place % 6)
-    match order {
-      some(given) => game.send(at, given) catch _ { continue }
-      none => game.recall(at)
+    match move {
+      :send(order) => game.send(at, order) catch _ { continue }
+      :recall => game.recall(at)
+      :add_to_list => game.add_to_list(at) catch _ { continue }
+      :remove_from_list => game.remove_from_list(at) catch _ { continue }
+      :move_in_list(row) => game.move_in_list(at, row) catch _ { continue }
     }
 
-    entries.push(Entry { hour: game.hour, at, order })
+    entries.push(Entry(game.hour, at, move))
   }
 
   expect Journal { seed, hour: game.hour, entries }.replay() == game
@@ -24,17 +28,9 @@ test "a journal gives back the game that it was kept for" (
 test "a game with a work list comes back from its saved text" (seed: Seed, luck: u16) {
   var game = Game(seed), rng = random.new(luck), entries = List<Entry>()
   for _ in 0..100 {
-    (at, move) = draw_move(game, edit rng)
-    if not make_move(edit game, at, move) { continue }
-
-    recall = Entry { hour: game.hour, at, order: none }
-    match move {
-      :add => entries.push(Entry { ..recall, list: :add })
-      :remove => entries.push(Entry { ..recall, list: :remove })
-      :move(row) => entries.push(Entry { ..recall, list: :move(row) })
-      :send(order) => entries.push(Entry { ..recall, order })
-      :recall => entries.push(recall)
-      :wait => {}
+    turn = draw_turn(game, edit rng)
+    if take_turn(edit game, turn) and turn is :make(at, move) {
+      entries.push(Entry(game.hour, at, move))
     }
   }
 
@@ -50,35 +46,35 @@ test "a save from before the work list reads and is written as it was" {
 }
 
 test "a journal whose list couldn't have been changed that way is refused" {
-  added = Entry { hour: 0, at: 2, order: none, list: :add }
+  added = Entry(0, 2, :add_to_list)
   misfit = each(
     added,
-    Entry { ..added, at: 46 },
-    Entry { ..added, at: 3, list: :remove },
-    Entry { ..added, list: :move(1) },
-    Entry { ..added, list: :move(-1) },
+    Entry(0, 46, :add_to_list),
+    Entry(0, 3, :remove_from_list),
+    Entry(0, 2, :move_in_list(1)),
+    Entry(0, 2, :move_in_list(-1)),
   )
   expect Journal { seed: 1892, entries: [added] }.replay()?.list == [2]
   expect Journal { seed: 1892, entries: [added, misfit] }.replay() is none
 }
 
 test "an impossible journal is refused" {
-  rust_painted = Entry { hour: 0, at: 2, order: :paint }
-  no_such_beam = Entry { hour: 0, at: 46, order: :replace }
-  before_the_start = Entry { hour: -1, at: 2, order: :scrape }
+  rust_painted = Entry(0, 2, :send(:paint))
+  no_such_beam = Entry(0, 46, :send(:replace))
+  before_the_start = Entry(-1, 2, :send(:scrape))
   for entry in [rust_painted, no_such_beam, before_the_start] {
     expect Journal { seed: 1892, entries: [entry] }.replay() is none
   }
 }
 
 test "a journal includes its own past, and no game that went another way" {
-  scrape = Entry { hour: 2, at: 2, order: :scrape }
+  scrape = Entry(2, 2, :send(:scrape))
   journal = Journal { seed: 1892, hour: 5, entries: [scrape] }
   expect journal.includes(journal) and journal.includes(Journal { seed: 1892, hour: 2 })
   for other in [
     Journal { ..journal, seed: 1 },
     Journal { ..journal, hour: 6 },
-    Journal { ..journal, entries: [Entry { ..scrape, at: 3 }] },
+    Journal { ..journal, entries: [Entry(2, 3, :send(:scrape))] },
     Journal { seed: 1892, hour: 3 },
   ] {
     expect not journal.includes(other)
@@ -108,14 +104,15 @@ test "a bridge of each form ends as it always has" {
 
 // A whole game of list work, recalls and every order but a touch-up, as a saved journal.
 fn without_touch_ups(seed: Seed) -> Journal {
-  orders: List<Order?> = [:scrape, :prime, :paint, :all_coats, :replace, none]
+  by_hand: List<Move> = [
+    :send(:scrape), :send(:prime), :send(:paint), :send(:all_coats), :send(:replace), :recall,
+  ]
   var game = Game(seed), rng = random.new(seed), entries = List<Entry>()
   while game.line != :closed {
-    at = rng.below(game.beams.size)
-    by_hand = Entry { hour: game.hour, at, order: orders[rng.below(orders.size)] }
-    entry = if rng.below(12) == 0 { Entry { ..by_hand, order: none, list: :add } } else { by_hand }
-    entry.apply(edit game) catch _ { continue }
-    entries.push(entry)
+    (at, drawn) = (rng.below(game.beams.size), by_hand[rng.below(by_hand.size)])
+    move = if rng.below(12) == 0 { Move.add_to_list } else { drawn }
+    move.apply(edit game, at) catch _ { continue }
+    entries.push(Entry(game.hour, at, move))
     game.advance()
   }
 

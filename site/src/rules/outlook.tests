@@ -1,7 +1,7 @@
 import random
 import ./crews { Crew }
 import ./design { Seed }
-import ./helpers { draw_move, find, listed_at, make_move, pass, sound, sound_except }
+import ./helpers { draw_turn, find, listed_at, pass, sound, sound_except, take_turn }
 
 fn rusty_at_hour(hour: Int) -> Game {
   var game = sound_except("Deck 1", Beam(9000, :rusty))
@@ -111,12 +111,11 @@ fn busy(seed: Seed, luck: u16, uses_list: Bool) -> Game {
 
 // It lists one of the beams that get the orders, or else makes any move at all.
 fn change_list(edit game: Game, edit rng: random.Rng) {
-  (at, move) = draw_move(game, edit rng)
-  if move == :wait {
-    _ = make_move(edit game, rng.below(6) * 5, :add)
-  } else {
-    _ = make_move(edit game, at, move)
-  }
+  drawn = draw_turn(game, edit rng)
+  _ = take_turn(
+    edit game,
+    if drawn == :wait { :make(rng.below(6) * 5, :add_to_list) } else { drawn },
+  )
 }
 
 fn next_crossing(take game: Game) -> Int? {
@@ -189,7 +188,7 @@ test "while a train is held, every replacement turns out as its outlook said" (
   var start = busy(seed, luck, each(false, true))
   while start.line is not :held(_) | :closed { start.advance() }
   if not start.list.is_empty() {
-    for at in start.overloaded() { _ = make_move(edit start, at, :add) }
+    for at in start.overloaded() { _ = take_turn(edit start, :make(at, :add_to_list)) }
   }
 
   pass(edit start, waited % 12)

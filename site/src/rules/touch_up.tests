@@ -2,7 +2,7 @@
 import random
 import ./design { Seed }
 import ./game { Game }
-import ./helpers { draw_move, find, make_move, pass }
+import ./helpers { Turn, draw_turn, find, pass, take_turn }
 import ./weather { Weather }
 
 // A slow model of a touch-up, which follows README.md's words and uses none of beam.stet. `paint`
@@ -29,20 +29,20 @@ test "touch-ups go just as the model's do, whatever else is ordered" (seed: Seed
   while game.line != :closed {
     // The most worn paint is the likeliest to give out under its crew.
     worn = game.positions().filter(at => dry_paint(game, at) > 0).min_by(at => dry_paint(game, at))
-    (place, move) = if rng.below(6) == 0 and worn is some(at) {
-      (at, :send(:touch_up))
+    turn: Turn = if rng.below(6) == 0 and worn is some(at) {
+      :make(at, :send(:touch_up))
     } else {
-      draw_move(game, edit rng)
+      draw_turn(game, edit rng)
     }
 
     before = copy game
-    if not make_move(edit game, place, move) { continue }
-    match move {
-      :send(:touch_up) => {
+    if not take_turn(edit game, turn) { continue }
+    match turn {
+      :make(place, :send(:touch_up)) => {
         expect dry_paint(game, place) > 0
         model[place] = TouchUp { paint: dry_paint(game, place) }
       }
-      :recall => model.retain((at, _) => at != place)
+      :make(place, :recall) => model.retain((at, _) => at != place)
       :wait => for at in model.keys() {
         job = model[at].after_hour(game.design.exposures[at], before.weather())
         expect dry_paint(game, at) == job.paint and game.beams[at].steel == before.beams[at].steel

@@ -5,10 +5,10 @@ import widgets/toasts
 import ./news
 import ./record { Record }
 import ./rules/design { Seed, last_seed }
-import ./rules/game { Game }
-import ./rules/journal { Entry, Journal }
+import ./rules/journal { Journal }
 import ./rules/moves { Move }
 import ./rules/outlook
+import ./rules/playthrough { Playthrough }
 import ./rules/survey
 import ./saves
 
@@ -30,13 +30,13 @@ const seconds_per_crossing = 5.0
 
 const first_seed = 1892
 
-var journal = opening_journal()
-pub var current = @journal.replay() else panic("the opening journal was checked")
+var play = opening_game()
+pub live current = @play.game
 
-// The game as it was at the last order or load. Only an order can change when a row will be dry,
-// and that's too slow to work out every hour, since it may take the rest of the game.
-var last_ordered = copy @current
-pub live dry_hours = outlook.dry_hours(@last_ordered)
+// Only a move can change when a row will be dry, and that's too slow to work out every hour, since
+// it may take the rest of the game.
+live at_last_move = @play.at_last_move
+pub live dry_hours = outlook.dry_hours(@at_last_move)
 
 // How much of this hour has gone, from 0 to 1. The rules know only whole hours.
 pub var progress = 0.0
@@ -55,32 +55,33 @@ pub live work_list: List<Int> = if @is_closed { [] } else { @current.list }
 pub live has_begun = @current.hour > 0 or @progress > 0.0
 
 live score = Record { trains: @current.carried, bridge: @current.design.name }
-live saved_journal = saves.find(@journal.seed)
+live saved_journal = saves.find(@play.journal.seed)
 
 fn linked_seed() -> Seed? { Seed.of(try (try router.query("bridge")).to_int()) }
 
-fn opening_journal() -> Journal {
+fn opening_game() -> Playthrough {
   seed = linked_seed() else saves.latest_seed() else first_seed
-  if saves.find(seed) is some(saved) and saved.is_playable() { saved } else { new_journal(seed) }
+  if saves.find(seed) is some(saved) and Playthrough.of(saved) is some(loaded) {
+    loaded
+  } else {
+    new_game(seed)
+  }
 }
 
-fn new_journal(seed: Seed) -> Journal { Journal { seed, id: page.uuid() } }
+fn new_game(seed: Seed) -> Playthrough { Playthrough(seed, id: page.uuid()) }
 
 // If this tab has missed another's play, nothing is saved, and `follow_other_tabs` catches up.
 fn save(given_up: Journal? = none) {
-  @journal.hour = @current.hour
-  saves.keep(@journal, given_up else @journal)
+  saves.keep(@play.journal, given_up else @play.journal)
   record.offer(@score)
 
   // The address names the bridge, so that a reload finds it and a friend can be sent it.
-  if linked_seed() != @journal.seed { router.replace("?bridge={@journal.seed}") }
+  if linked_seed() != @play.journal.seed { router.replace("?bridge={@play.journal.seed}") }
 }
 
 // The panel already shows why a move is refused.
 pub fn make_move(at: Int, move: Move) {
-  move.apply(edit @current, at) catch _ { return }
-  @last_ordered = copy @current
-  @journal.entries.push(Entry(@current.hour, at, move))
+  @play.make_move(at, move) catch _ { return }
   save()
 }
 
@@ -94,14 +95,16 @@ pub fn start_new_bridge() {
 }
 
 fn start(seed: Seed) {
-  @current = Game(seed)
-  @last_ordered = copy @current
-  given_up = copy @journal
-  @journal = new_journal(seed)
-  @progress = 0.0
+  given_up = copy @play.journal
+  take_up(new_game(seed))
   @selected = none
-  @is_paused = true
   save(given_up: given_up)
+}
+
+fn take_up(take other: Playthrough) {
+  @play = other
+  @progress = 0.0
+  pause()
 }
 
 pub fn toggle_pause() { @is_paused = not @is_paused }
@@ -124,7 +127,7 @@ pub fn toggle_listed(at: Int) {
 
 task report_unreadable_game {
   // The page opens with this bridge's saved game, unless that can't be played.
-  is_unplayable = @saved_journal is some(saved) and saved != @journal
+  is_unplayable = @saved_journal is some(saved) and saved != @play.journal
   if is_unplayable or saves.has_unreadable() {
     toasts.show("A saved game couldn't be read.", kind: :warning, duration: 0s)
   }
@@ -135,13 +138,9 @@ task follow_other_tabs {
   restart on @saved_journal
 
   saved = @saved_journal else return
-  if @journal.includes(saved) { return }
+  if @play.journal.includes(saved) { return }
 
-  @current = saved.replay() else return
-  @last_ordered = copy @current
-  @journal = saved
-  @progress = 0.0
-  pause()
+  take_up(Playthrough.of(saved) else return)
 }
 
 // A game that's loaded counts too, since it may have been saved when the record couldn't be.
@@ -173,7 +172,7 @@ fn pass_seconds(seconds: F64) {
 fn finish_hour() {
   before = copy @current
   @progress = 0.0
-  @current.advance()
+  @play.advance()
   save()
   for setback in news.setbacks(before, @current) { toasts.show(setback, kind: :warning) }
 

@@ -3,9 +3,8 @@ import random
 import test_tabs { BrowserTab, css }
 import ../playing { open_bridge, open_neglected, open_saved, pick, play_until_stopped, read_text }
 import ../rules/design { Seed }
-import ../rules/game { Game }
 import ../rules/helpers { find }
-import ../rules/journal { Entry, Journal }
+import ../rules/playthrough { Playthrough }
 
 with test_tabs
 
@@ -60,29 +59,29 @@ test "the notice says so if the overloaded beam is the one that was cut out" {
 
 // The riveters take an overloaded beam, any beam, or Deck 1, which some bridges can't stand
 // without.
-fn replace_during_holds(edit game: Game, edit rng: random.Rng) -> Journal {
-  var entries = List<Entry>()
-  while game.line != :closed {
+fn replaced_during_holds(seed: Seed, edit rng: random.Rng) -> Playthrough {
+  var play = Playthrough(seed)
+  while play.game.line != :closed {
+    game = play.game
     if game.line is :held(since) and game.hour - since >= 7 and rng.below(3) == 0 {
       pools: List<List<Int>> = [game.overloaded(), game.positions(), [find(game, "Deck 1")]]
       beams = pools[rng.below(3)]
-      at = beams[rng.below(beams.size)]
-      game.send(at, :replace) catch _ { continue }
-      entries.push(Entry(game.hour, at, :send(:replace)))
+      play.make_move(beams[rng.below(beams.size)], :send(:replace)) catch _ { continue }
     }
 
-    game.advance()
+    play.advance()
   }
 
-  Journal { seed: game.design.seed, hour: game.hour, entries }
+  play
 }
 
 test "however the riveters were used, the notice says only what was so at the closing" {
   set_time_limit(120s)
   var rng = random.new(each(0..24))
-  var game = Game(Seed(rng.below(9999) + 1))
-  journal = replace_during_holds(edit game, edit rng)
-  tab = open_saved(json.encode([journal]), seed: journal.seed)
+  seed = Seed(rng.below(9999) + 1)
+  play = replaced_during_holds(seed, edit rng)
+  (game, journal) = (play.game, play.journal)
+  tab = open_saved(json.encode([journal]), seed: seed)
 
   named = read_text(tab, ".departures li:first-child button")
   at = game.overloaded().first_where(at => game.name_of(at) == named) else panic("it's sound")

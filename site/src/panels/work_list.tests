@@ -4,9 +4,9 @@ import ../playing {
   add_to_list, give_order, open_bridge, open_neglected, open_saved, painters, pick, play_until,
   play_until_stopped, read_text, rows, skip_to,
 }
-import ../rules/game { Game }
 import ../rules/helpers { dozen }
-import ../rules/journal { Entry, Journal }
+import ../rules/journal { Journal }
+import ../rules/playthrough { Playthrough }
 import ../rules/survey
 
 with test_tabs
@@ -132,19 +132,19 @@ test "a full list refuses a beam, survives reloading, and goes when the bridge c
 
 // Lists the hardest-worked rust every hour, until a beam that was never picked has rusted through.
 fn played_until_gap() -> (Journal, Text) {
-  var game = Game(6), journal = Journal { seed: 6 }
+  var play = Playthrough(6)
   loop {
+    game = play.game
     if game.beams.find_where(beam => beam.steel == 0) is some(at) {
-      return (Journal { ..journal, hour: game.hour }, game.name_of(at))
+      return (play.journal, game.name_of(at))
     }
 
     if game.line == :closed { panic("the bridge closed first") }
     if game.list.size < 3 and survey.most_urgent(game) is some(at) {
-      game.add_to_list(at)
-      journal.entries.push(Entry(game.hour, at, :add_to_list))
+      play.make_move(at, :add_to_list)
     }
 
-    game.advance()
+    play.advance()
   }
 }
 

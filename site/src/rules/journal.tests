@@ -1,6 +1,7 @@
 import json
 import random
-import ./helpers { draw_turn, pass, take_turn }
+import ./helpers { draw_turn, pass }
+import ./playthrough { Playthrough }
 
 // This calls the game's own methods, so that a slip in `Move.apply` can't change both sides.
 test "a journal gives back the game that was played directly" (
@@ -26,16 +27,15 @@ test "a journal gives back the game that was played directly" (
 }
 
 test "a game with a work list comes back from its saved text" (seed: Seed, luck: u16) {
-  var game = Game(seed), rng = random.new(luck), entries = List<Entry>()
+  var play = Playthrough(seed), rng = random.new(luck)
   for _ in 0..100 {
-    turn = draw_turn(game, edit rng)
-    if take_turn(edit game, turn) and turn is :make(at, move) {
-      entries.push(Entry(game.hour, at, move))
+    match draw_turn(play.game, edit rng) {
+      :make(at, move) => play.make_move(at, move) catch _ { continue }
+      :wait => play.advance()
     }
   }
 
-  text = json.encode(Journal { seed, hour: game.hour, entries })
-  expect json.decode<Journal>(text).replay() == game
+  expect json.decode<Journal>(json.encode(play.journal)).replay() == play.game
 }
 
 test "a save from before the work list reads and is written as it was" {
@@ -107,16 +107,14 @@ fn without_touch_ups(seed: Seed) -> Journal {
   by_hand: List<Move> = [
     :send(:scrape), :send(:prime), :send(:paint), :send(:all_coats), :send(:replace), :recall,
   ]
-  var game = Game(seed), rng = random.new(seed), entries = List<Entry>()
-  while game.line != :closed {
-    (at, drawn) = (rng.below(game.beams.size), by_hand[rng.below(by_hand.size)])
-    move = if rng.below(12) == 0 { Move.add_to_list } else { drawn }
-    move.apply(edit game, at) catch _ { continue }
-    entries.push(Entry(game.hour, at, move))
-    game.advance()
+  var play = Playthrough(seed), rng = random.new(seed)
+  while play.game.line != :closed {
+    (at, drawn) = (rng.below(play.game.beams.size), by_hand[rng.below(by_hand.size)])
+    play.make_move(at, if rng.below(12) == 0 { :add_to_list } else { drawn }) catch _ { continue }
+    play.advance()
   }
 
-  Journal { seed, hour: game.hour, entries }
+  play.journal
 }
 
 // These figures are what the code gave before there were touch-ups.

@@ -1,7 +1,9 @@
 // The keyboard's shortcuts.
 import widgets/shortcuts { Command }
+import ./clock
 import ./rules/crews { Order }
-import ./session { Lens }
+import ./session
+import ./viewing { Lens }
 
 pub type Action = toggle_pause | next_lens | find_urgent | toggle_listed | send(Order)
 
@@ -25,10 +27,10 @@ pub fn press(key: KeyEvent) {
   if key.repeat { return }
 
   match chosen {
-    :toggle_pause => session.toggle_pause()
-    :next_lens => session.set_lens(Lens.all[(Int(session.lens) + 1) % Lens.all.size])
-    :find_urgent => session.select_urgent()
-    :toggle_listed => if session.selected is some(at) { session.toggle_listed(at) }
-    :send(order) => if session.selected is some(at) { session.make_move(at, :send(order)) }
+    :toggle_pause => clock.toggle_pause()
+    :next_lens => viewing.set_lens(Lens.all[(Int(viewing.lens) + 1) % Lens.all.size])
+    :find_urgent => viewing.select_urgent()
+    :toggle_listed => if viewing.selected is some(at) { session.toggle_listed(at) }
+    :send(order) => if viewing.selected is some(at) { session.make_move(at, :send(order)) }
   }
 }

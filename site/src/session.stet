@@ -1,8 +1,8 @@
-// The game that's being played, and the clock that drives it.
+// The game that's being played.
 import page
 import router
 import widgets/toasts
-import ./news
+import ./clock
 import ./record { Record }
 import ./rules/design { Seed, last_seed }
 import ./rules/journal { Journal }
@@ -11,22 +11,7 @@ import ./rules/outlook
 import ./rules/playthrough { Playthrough }
 import ./rules/survey
 import ./saves
-
-pub table Pace | label: Str | rate: F64 {
-  normal       | "1×"       | 1.0
-  fast         | "3×"       | 3.0
-}
-
-// What the beams' colors show.
-pub table Lens | label: Str {
-  paintwork    | "Paintwork"
-  load         | "Peak load"
-  forces       | "Live forces"
-}
-
-// The clock slows for a train, so that there's time to watch it.
-const seconds_per_hour = 2.0
-const seconds_per_crossing = 5.0
+import ./viewing
 
 const first_seed = 1892
 
@@ -38,21 +23,9 @@ pub live current = @play.game
 live at_last_move = @play.at_last_move
 pub live dry_hours = outlook.dry_hours(@at_last_move)
 
-// How much of this hour has gone, from 0 to 1. The rules know only whole hours.
-pub var progress = 0.0
-
-pub var selected: Int? = none
-pub var lens = Lens.paintwork
-pub var pace = Pace.normal
-pub var pauses_for_crews = false
-var is_paused = true
-
 pub live loads = survey.loads(@current)
-pub live handover = @selected.map(at => survey.handover(@current, at))
 pub live is_closed = @current.line == :closed
-pub live is_running = not @is_paused and not @is_closed
 pub live work_list: List<Int> = if @is_closed { [] } else { @current.list }
-pub live has_begun = @current.hour > 0 or @progress > 0.0
 
 live score = Record { trains: @current.carried, bridge: @current.design.name }
 live saved_journal = saves.find(@play.journal.seed)
@@ -85,6 +58,11 @@ pub fn make_move(at: Int, move: Move) {
   save()
 }
 
+pub fn advance() {
+  @play.advance()
+  save()
+}
+
 pub fn start_again() { start(@current.design.seed) }
 
 pub fn start_new_bridge() {
@@ -97,29 +75,14 @@ pub fn start_new_bridge() {
 fn start(seed: Seed) {
   given_up = copy @play.journal
   take_up(new_game(seed))
-  @selected = none
+  viewing.deselect()
   save(given_up: given_up)
 }
 
 fn take_up(take other: Playthrough) {
   @play = other
-  @progress = 0.0
-  pause()
+  clock.stop_on_the_hour()
 }
-
-pub fn toggle_pause() { @is_paused = not @is_paused }
-
-pub fn pause() { @is_paused = true }
-
-pub fn set_pauses_for_crews(is_on: Bool) { @pauses_for_crews = is_on }
-
-pub fn set_pace(chosen: Pace) { @pace = chosen }
-
-pub fn set_lens(chosen: Lens) { @lens = chosen }
-
-pub fn select(at: Int) { @selected = at }
-
-pub fn select_urgent() { @selected = survey.most_urgent(@current) }
 
 pub fn toggle_listed(at: Int) {
   make_move(at, if @current.list.has(at) { :remove_from_list } else { :add_to_list })
@@ -148,36 +111,4 @@ task count_score {
   restart on @score
 
   record.offer(@score)
-}
-
-task keep_time {
-  run while @is_running
-
-  var last_frame = await Window.next_frame()
-  loop {
-    now = await Window.next_frame()
-
-    // A hidden tab gets no frames, so a long gap counts as a short one.
-    pass_seconds(min(now - last_frame, 250.0) / 1000.0 * @pace.rate)
-    last_frame = now
-  }
-}
-
-fn pass_seconds(seconds: F64) {
-  @progress += seconds
-    / (if @current.line == :crossing { seconds_per_crossing } else { seconds_per_hour })
-  if @progress >= 1.0 { finish_hour() }
-}
-
-fn finish_hour() {
-  before = copy @current
-  @progress = 0.0
-  @play.advance()
-  save()
-  for setback in news.setbacks(before, @current) { toasts.show(setback, kind: :warning) }
-
-  if @pauses_for_crews and news.has_crew_finished(before, @current) { pause() }
-
-  // A hold that would close the bridge is too important to miss at speed.
-  if @current.line == :held(@current.hour) and outlook.release_hour(@current) is none { pause() }
 }

@@ -1,8 +1,9 @@
 import ../session
+import ../viewing
 
 // A beam's name, which selects it.
 pub view BeamLink(at: Int) {
   live name = session.current.name_of(at)
 
-  <button class="link" aria-label="Show {@name}" on.click={session.select(at)}>{@name}</button>
+  <button class="link" aria-label="Show {@name}" on.click={viewing.select(at)}>{@name}</button>
 }

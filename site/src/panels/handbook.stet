@@ -1,12 +1,12 @@
 // The full rules, behind a button.
 import widgets/dialog
 import widgets/shortcuts
+import ../clock
 import ../keys
 import ../rules/beam { replacement_hours, touch_up_hours }
 import ../rules/game { patience_hours, trains_per_spare }
 import ../rules/surface { paint_drying_hours, primer_drying_hours }
 import ../rules/work_list { most_listed }
-import ../session
 import ./forecast { WeatherKey }
 
 pub view Handbook() {
@@ -15,7 +15,7 @@ pub view Handbook() {
   <button
     class="ghost"
     on.click={
-      session.pause()
+      clock.pause()
       @is_open = true
     }
   >

@@ -4,6 +4,7 @@ import ../picture/girder
 import ../rules/game { patience_hours }
 import ../rules/survey
 import ../session
+import ../viewing
 import ../words
 import ./beam_link { BeamLink }
 import ./orders { Orders }
@@ -11,10 +12,10 @@ import ./orders { Orders }
 const find_label = "Find the hardest-worked rust"
 
 pub view Inspector() {
-  if session.is_closed and session.selected is none { return }
+  if session.is_closed and viewing.selected is none { return }
 
   <section class="panel inspector" aria-label="Selected beam">
-    if session.selected is some(at) { <Report at={at}/> } else { <Briefing/> }
+    if viewing.selected is some(at) { <Report at={at}/> } else { <Briefing/> }
   </section>
 }
 
@@ -36,7 +37,7 @@ view Briefing() {
   <p>
     "A train that would overload any beam is held. If it waits {patience_hours} hours, the bridge closes."
   </p>
-  <button on.click={session.select_urgent()}>{find_label}</button>
+  <button on.click={viewing.select_urgent()}>{find_label}</button>
 }
 
 view Report(at: Int) {
@@ -53,7 +54,7 @@ view Report(at: Int) {
       aria-label={find_label}
       data-tip={find_label}
       data-tip-keys="F"
-      on.click={session.select_urgent()}
+      on.click={viewing.select_urgent()}
     >
       <Icon name={icons.crosshair}/>
     </button>
@@ -73,7 +74,7 @@ view Report(at: Int) {
     </Gauge>
   </div>
   <Orders at={at}/>
-  if session.handover is some(handover) {
+  if viewing.handover is some(handover) {
     <HandedLoad handover={handover} is_missing={@beam.steel == 0}/>
   }
 }

@@ -2,7 +2,7 @@
 import widgets/tabs
 import ../picture/girder { Look }
 import ../rules/survey { Band }
-import ../session { Lens }
+import ../viewing { Lens }
 
 pub view Lenses() {
   <div class="lenses">
@@ -10,13 +10,13 @@ pub view Lenses() {
       id="lens"
       aria-label="Color the beams by"
       items={Lens.all}
-      selected={session.lens}
-      on.select={session.set_lens(value)}
+      selected={viewing.lens}
+      on.select={viewing.set_lens(value)}
     >
       view label(lens) { {lens.label} }
     </tabs.Tabs>
     <ul aria-label="Key">
-      match session.lens {
+      match viewing.lens {
         :paintwork => for look in Look.all {
           if look != :gap { <li class="swatch look-{look.name}">{look.label}</li> }
         }

@@ -1,8 +1,9 @@
 // The title, the score and the clock's controls.
 import icons { Icon }
 import widgets/dialog
+import ../clock { Pace }
 import ../record
-import ../session { Pace }
+import ../session
 import ../words
 import ./handbook { Handbook }
 
@@ -35,8 +36,8 @@ pub view Masthead() {
 action ask_for_new_bridge() {
   skip if running
 
-  if session.has_begun and not session.is_closed {
-    session.pause()
+  if clock.has_begun and not session.is_closed {
+    clock.pause()
     detail = "It's still open. Your record is kept, and the next bridge starts from no trains."
     if not await dialog.confirm(
       "Leave this bridge?",
@@ -54,16 +55,16 @@ action ask_for_new_bridge() {
 view ClockControls() {
   <button
     class="play"
-    class.primary={not session.is_running}
+    class.primary={not clock.is_running}
     disabled={session.is_closed}
-    on.click={session.toggle_pause()}
+    on.click={clock.toggle_pause()}
   >
-    <Icon name={if session.is_running { icons.pause } else { icons.play }}/>
-    if session.is_running { "Pause" } else if session.has_begun { "Resume" } else { "Start" }
+    <Icon name={if clock.is_running { icons.pause } else { icons.play }}/>
+    if clock.is_running { "Pause" } else if clock.has_begun { "Resume" } else { "Start" }
   </button>
   <div class="segmented" role="group" aria-label="Speed">
     for pace in Pace.all {
-      <button aria-pressed={pace == session.pace} on.click={session.set_pace(pace)}>
+      <button aria-pressed={pace == clock.pace} on.click={clock.set_pace(pace)}>
         {pace.label}
       </button>
     }

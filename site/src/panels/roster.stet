@@ -1,4 +1,5 @@
 // Where each crew is, and when it will be free.
+import ../clock
 import ../rules/crews { Crew }
 import ../rules/game { trains_per_spare }
 import ../rules/outlook
@@ -21,8 +22,8 @@ pub view Roster() {
       <input
         type="checkbox"
         role="switch"
-        checked={session.pauses_for_crews}
-        on.change={session.set_pauses_for_crews(checked)}
+        checked={clock.pauses_for_crews}
+        on.change={clock.set_pauses_for_crews(checked)}
       />
       "Pause when a crew finishes"
     </label>

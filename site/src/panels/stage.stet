@@ -2,6 +2,7 @@
 import page
 import extra/zoomable { Zoom, Zoomable }
 import widgets/tabs
+import ../clock
 import ../picture/layout
 import ../picture/scene { Scene }
 import ../session
@@ -36,9 +37,9 @@ pub view Stage() {
         <Zoomable label="View of the bridge" most={4.0} zoom={edit @zoom}>
           <Scene tag_scale={tag_scale(@picture_width, @zoom.scale)}/>
         </Zoomable>
-        if not session.is_running and not session.is_closed {
+        if not clock.is_running and not session.is_closed {
           <p class="caption paused">
-            if session.has_begun { "Paused" } else { "Press Start to run the clock" }
+            if clock.has_begun { "Paused" } else { "Press Start to run the clock" }
           </p>
         }
       </div>

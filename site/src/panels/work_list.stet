@@ -5,6 +5,7 @@ import ../picture/girder
 import ../rules/survey
 import ../rules/work_list { most_listed }
 import ../session
+import ../viewing
 import ../words
 import ./beam_link { BeamLink }
 
@@ -42,7 +43,7 @@ view Row(at: Int) {
 
   row = session.work_list.find(at) else return
 
-  <div class="entry" class.picked={session.selected == at}>
+  <div class="entry" class.picked={viewing.selected == at}>
     <span class="list-place">"{row + 1}"</span>
     <span class="name"><BeamLink at={at}/></span>
     <span class="swatch look-{@look.name}">{@look.label}</span>

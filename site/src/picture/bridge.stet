@@ -2,6 +2,7 @@
 import ../rules/frame { Point }
 import ../rules/survey
 import ../session
+import ../viewing
 import ./girder { Girder }
 import ./layout
 import ./motion
@@ -25,11 +26,11 @@ view Member(at: Int) {
     role="button"
     tabindex="0"
     aria-label={@member.name}
-    aria-pressed={session.selected == at}
+    aria-pressed={viewing.selected == at}
     transform={layout.lay_along(motion.joints[@member.from], motion.joints[@member.to])}
-    on.click={session.select(at)}
-    on.keydown.enter={session.select(at)}
-    on.keydown.space.prevent={session.select(at)}
+    on.click={viewing.select(at)}
+    on.keydown.enter={viewing.select(at)}
+    on.keydown.space.prevent={viewing.select(at)}
   >
     <rect class="halo" y={-@width / 2.0 - 7.0} width={@length} height={@width + 14.0} rx="10"/>
     <Girder beam={session.current.beams[at]} length={@length} full_width={@width} pattern={at}/>
@@ -37,7 +38,7 @@ view Member(at: Int) {
 }
 
 fn tint(at: Int) -> HtmlName {
-  match session.lens {
+  match viewing.lens {
     :paintwork => "untinted"
     :load => "band-{survey.band(session.loads[at].percent).name}"
     :forces => if motion.forces[at] >= 0.0 { "pulled" } else { "squeezed" }
@@ -46,7 +47,7 @@ fn tint(at: Int) -> HtmlName {
 
 // How strongly a beam shows its color. The square root lets a light train's forces show.
 fn glow(at: Int) -> Int {
-  if session.lens != :forces { return 100 }
+  if viewing.lens != :forces { return 100 }
 
   share = motion.forces[at].abs() / F64(max(1, session.current.strengths[at]))
   (125.0 * share.sqrt()).to_int_clamped(0, 100)

@@ -1,4 +1,5 @@
 // Where the train is at this instant, and how the bridge bends under it.
+import ../clock
 import ../rules/frame { Point }
 import ../rules/game { Game }
 import ../rules/loading
@@ -19,7 +20,7 @@ live solver = Solver(@frame, session.current.strengths)
 pub live train = session.current.train()
 
 // Where the middle of the engine is, if the train is in sight.
-pub live engine_x = engine_position(session.current, @train.vehicles.size, session.progress)
+pub live engine_x = engine_position(session.current, @train.vehicles.size, clock.progress)
 
 live step = ((@engine_x else 0.0) - layout.west_end) / vehicle_length
 live movements = @solver.movements(loading.train_loads(@frame, @train, @step))

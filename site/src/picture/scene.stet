@@ -1,5 +1,6 @@
 // The whole picture, from the back to the front.
 import ../session
+import ../viewing
 import ../words
 import ./bridge
 import ./layout
@@ -14,7 +15,7 @@ pub view Scene(tag_scale: F64) {
   live weather = session.current.weather()
 
   <svg
-    class="scene {@light.name} {@weather.name} lens-{session.lens.name}"
+    class="scene {@light.name} {@weather.name} lens-{viewing.lens.name}"
     viewBox="0 0 {layout.width} {layout.height}"
     role="group"
     aria-label="The bridge"

@@ -1,5 +1,6 @@
 // The time of day and the weather.
 import random
+import ../clock
 import ../rules/frame { Point }
 import ../session
 import ../words
@@ -28,7 +29,7 @@ const raindrops = scatter(2, 60, 140, "l-5 18")
 const spray_sheets: List<Text> = [3, 4, 5].map(seed => scatter(seed, 70, 50, "h0"))
 
 pub view Heavens() {
-  live time = F64(words.hour_of_day(session.current.hour)) + session.progress
+  live time = F64(words.hour_of_day(session.current.hour)) + clock.progress
 
   <g class="heavens">
     <path class="stars" d={stars}/>

@@ -2,7 +2,8 @@
 // for one figure, and its load comes first.
 import ../rules/frame { Point }
 import ../rules/survey { Band }
-import ../session { Lens }
+import ../session
+import ../viewing { Lens }
 import ./layout
 import ./spots { mark_width, tag_height, tag_width }
 
@@ -13,13 +14,13 @@ table shows_load(lens: Lens, band: Band) -> Bool {
 }
 
 fn has_load_tag(at: Int) -> Bool {
-  shows_load(session.lens, survey.band(session.loads[at].percent))
+  shows_load(viewing.lens, survey.band(session.loads[at].percent))
 }
 
 pub view Tags(scale: F64) {
   live frame = session.current.design.frame
   live wanted = session.current.positions()
-    .filter(at => has_load_tag(at) or session.handover?.extra_force_on(at) is not none)
+    .filter(at => has_load_tag(at) or viewing.handover?.extra_force_on(at) is not none)
     .sorted_by(at => -session.loads[at].percent)
   live placed = spots.of_tags(@frame, @wanted, session.work_list, scale)
 
@@ -35,7 +36,7 @@ pub view Tags(scale: F64) {
         >
           "{load.percent}%"
         </Tag>
-      } else if session.handover?.extra_force_on(at) is some(extra) {
+      } else if viewing.handover?.extra_force_on(at) is some(extra) {
         <Tag at={at} spot={spot} scale={scale} class="gain-tag">"+{extra}"</Tag>
       }
     }
@@ -64,7 +65,7 @@ view Pin(at: Int, spot: Point, scale: F64, children: view(), ...g) {
   <g
     role="presentation"
     transform="{layout.move_to(spot)} scale({scale.to_fixed(2)})"
-    on.click={session.select(at)}
+    on.click={viewing.select(at)}
     ...
   >
     children()

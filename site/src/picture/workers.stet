@@ -1,4 +1,5 @@
 // The crews, who hang from their beams in cradles and otherwise wait in the barge.
+import ../clock
 import ../rules/crews { Crew }
 import ../rules/frame { Point }
 import ../session
@@ -23,7 +24,7 @@ view Cradle(crew: Crew) {
   <g
     class="cradle {crew.trade.name} crew-{crew.name}"
     class.aloft={@at is not none}
-    class.working={@is_working and session.is_running}
+    class.working={@is_working and clock.is_running}
     style.translate="{@spot.x.round()}px {@spot.y.round()}px"
   >
     <path class="ropes" d="M-23 0 V-20 L0 -44 L23 -20 V0"/>

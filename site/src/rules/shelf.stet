@@ -17,7 +17,8 @@ pub fn find(shelf: [Journal], seed: Seed) -> Journal? {
 }
 
 // A tab can miss another's saves, so this does nothing unless the tab has `seen` all of the game
-// that it would replace. `seen` is the journal itself, or the one that's given up for a new game.
+// that it would replace. `seen` is the journal itself, or the one that's given up for a fresh
+// start.
 //
 // A blank journal only marks which bridge is the latest, so it doesn't take a game's place.
 pub fn put(edit shelf: List<Journal>, journal: Journal, seen: Journal) {

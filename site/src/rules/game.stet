@@ -102,11 +102,11 @@ pub type Game {
       and is_same_metal(old @beams, @beams)
   }
 
-fn strengths_of(design: Design, beams: [Beam]) -> List<Int> {
+pub fn strengths_of(design: Design, beams: [Beam]) -> List<Int> {
   List.filled_by(beams.size, i => beams[i].strength(design.strengths[i]))
 }
 
-fn forces_of(design: Design, strengths: [Int], train_number: Int) -> List<Int> {
+pub fn forces_of(design: Design, strengths: [Int], train_number: Int) -> List<Int> {
   loading.peak_forces(design.frame, strengths, trains.numbered(design.seed, train_number))
 }
 
@@ -382,6 +382,11 @@ pub fn Game.advance(edit self) {
   @hour += 1
   @line = next_line(@line, @hour, is_safe(@forces, @strengths))
   if @line != :closed { work_list.hand_out(edit @beams, @list, @design.seed, @hour) }
+}
+
+// Plays on to this hour, or to the closing if that comes first.
+pub fn run_until(edit game: Game, hour: Int) {
+  while game.hour < hour and game.line != :closed { game.advance() }
 }
 
 fn is_safe(forces: [Int], strengths: [Int]) -> Bool {

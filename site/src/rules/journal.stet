@@ -3,7 +3,7 @@
 import json { Json }
 import ./crews { Order }
 import ./design { Seed }
-import ./game { Game }
+import ./game { Game, run_until }
 import ./moves { Move }
 
 // A move, the beam that it was made on, and when. The private fields are how the saved text spells
@@ -74,7 +74,3 @@ pub fn Journal.replay(self) -> Game? {
 }
 
 pub fn Journal.is_playable(self) -> Bool { @replay() is not none }
-
-fn run_until(edit game: Game, hour: Int) {
-  while game.hour < hour and game.line != :closed { game.advance() }
-}

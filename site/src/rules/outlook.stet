@@ -2,8 +2,7 @@
 // running the rules themselves forward.
 import ./beam { Beam, replacement_hours }
 import ./crews { Order }
-import ./game { Game, hours_between_trains }
-import ./loading
+import ./game { Game, forces_of, hours_between_trains, run_until, strengths_of }
 import ./surface { Coat }
 import ./survey
 import ./trains { Train }
@@ -24,7 +23,12 @@ pub fn departures(game: Game) -> List<Departure> {
   var hour = if game.line is :due(due_hour) { due_hour } else { game.hour }
   for place in 0..survey.trains_ahead {
     coming = departure(game, game.carried + place, hour)
-    if coming.is_held() { hour = release_hour(game_at_hour(copy game, hour)) else hour }
+    if coming.is_held() {
+      var held = copy game
+      run_until(edit held, hour)
+      hour = release_hour(held) else hour
+    }
+
     hour += hours_between_trains + 1
     found.push(coming)
   }
@@ -32,23 +36,17 @@ pub fn departures(game: Game) -> List<Departure> {
   found
 }
 
-fn game_at_hour(take game: Game, hour: Int) -> Game {
-  for _ in 0..hour - game.hour { game.advance() }
-  game
-}
-
 fn departure(game: Game, number: Int, hour: Int) -> Departure {
   claim if game.line == :closed and number == game.carried and hour == game.hour {
     is_overload(game, result)
   }
 
-  train = trains.numbered(game.design.seed, number)
-  beams = beams_at_hour(game, hour)
-  strengths = List.filled_by(beams.size, at => beams[at].strength(game.design.strengths[at]))
+  strengths = strengths_of(game.design, beams_at_hour(game, hour))
   prove if hour == game.hour { strengths == game.strengths }
-  forces = loading.peak_forces(game.design.frame, strengths, train)
+  forces = forces_of(game.design, strengths, number)
   prove if hour == game.hour and number == game.carried { forces == game.forces }
 
+  train = trains.numbered(game.design.seed, number)
   var found = Departure { number, train, hour, worst: 0, percent: 0 }
   for at, force in forces {
     invariant (found.percent > 100) == any done in 0..at { forces[done] > strengths[done] }

@@ -2,7 +2,7 @@
 import ./rules/beam { Beam }
 import ./rules/crews { Order }
 import ./rules/game { Game, Refusal, trains_per_spare }
-import ./rules/outlook { Outcome }
+import ./rules/outcomes { Outcome }
 import ./rules/surface { Surface, paint_percent }
 import ./rules/survey
 

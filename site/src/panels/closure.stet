@@ -1,14 +1,14 @@
 // The notice that's posted when the bridge closes.
 import ../record
 import ../rules/game { patience_hours }
-import ../rules/outlook
+import ../rules/train_cards
 import ../session
 import ../words
 import ./beam_link { BeamLink }
 
 pub view Closure() {
   live game = session.current
-  live last = outlook.departures(@game)[0]
+  live last = train_cards.departures(@game)[0]
   live gap = @game.beams.find_where(beam => beam.is_cut_out())
 
   <section class="closure" role="alert">

@@ -1,12 +1,12 @@
 // The next four trains, and what each will do to the bridge.
-import ../rules/outlook { Departure }
 import ../rules/survey
+import ../rules/train_cards { Departure }
 import ../session
 import ../words
 import ./beam_link { BeamLink }
 
 pub view Departures() {
-  live coming = outlook.departures(session.current)
+  live coming = train_cards.departures(session.current)
 
   <ol class="departures" aria-label="Coming trains">
     for place, departure in @coming key place {

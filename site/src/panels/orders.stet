@@ -2,7 +2,7 @@
 // why it can't begin.
 import icons { Icon }
 import ../rules/crews { Order }
-import ../rules/outlook { Outcome }
+import ../rules/outcomes { Outcome }
 import ../session
 import ../words
 
@@ -13,9 +13,9 @@ pub view Orders(at: Int) {
   live next_coat = single_coats.get(@coats) else :paint
   live has_dry_paint = session.current.beams[at].surface.has_dry_paint()
   live whole_order: Order = if @has_dry_paint { :touch_up } else { :all_coats }
-  live whole_job = outlook.of_order(session.current, at, @whole_order)
-  live one_coat = outlook.of_order(session.current, at, @next_coat)
-  live replacement = outlook.of_order(session.current, at, :replace)
+  live whole_job = outcomes.of_order(session.current, at, @whole_order)
+  live one_coat = outcomes.of_order(session.current, at, @next_coat)
+  live replacement = outcomes.of_order(session.current, at, :replace)
   live frees_train = @replacement is some(:frees_train(_, _, _))
 
   <div class="orders">

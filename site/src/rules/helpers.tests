@@ -2,7 +2,7 @@
 import random
 import ./beam { Beam }
 import ./crews { Order }
-import ./design { Design }
+import ./design { Design, Seed }
 import ./game { Game }
 import ./moves { Move }
 
@@ -44,6 +44,13 @@ pub fn listed_at(hour: Int, names: [Str]) -> Game {
   game
 }
 
+// A sound bridge but for Deck 1, which is the first beam.
+pub fn rusty_at_hour(hour: Int) -> Game {
+  var game = sound_except("Deck 1", Beam(9000, :rusty))
+  pass(edit game, hour)
+  game
+}
+
 pub const dozen: List<Str> = [
   "Top 8", "Brace 4b", "Deck 3", "Deck 2", "Brace 6b", "Brace 6a", "Top 4", "Post 6", "Top 2",
   "Post 1", "Strut 2", "Brace 7a",
@@ -75,4 +82,29 @@ pub fn take_turn(edit game: Game, turn: Turn) -> Bool {
   }
 
   true
+}
+
+// A game in which crews have been sent about at random, until the last hour.
+pub fn busy(seed: Seed, luck: u16, uses_list: Bool) -> Game {
+  var game = Game(seed), rng = random.new(luck)
+  for _ in 0..rng.below(90) {
+    at = rng.below(6) * 5
+    for order in Order.all {
+      if rng.below(4) == 0 and game.refusal(at, order) is none { game.send(at, order) }
+    }
+
+    if uses_list { change_list(edit game, edit rng) }
+    game.advance()
+  }
+
+  game
+}
+
+// It lists one of the beams that get the orders, or else makes any move at all.
+fn change_list(edit game: Game, edit rng: random.Rng) {
+  drawn = draw_turn(game, edit rng)
+  _ = take_turn(
+    edit game,
+    if drawn == :wait { :make(rng.below(6) * 5, :add_to_list) } else { drawn },
+  )
 }

@@ -59,12 +59,12 @@ pub fn outcome(expected: Outcome, game: Game) -> Text {
     :scraped(hour) => "Scraped by {clock(hour)}"
     :dry(hour) => "Dry by {clock(hour)}"
     :touched_up(hour) => "Touched up by {clock(hour)}"
-    :washed_off(hour, :prime) => "Rain at {clock(hour)} will wash off the primer"
-    :washed_off(hour, _) => "Rain at {clock(hour)} will wash off the paint"
-    :rusted_over(hour) => "It will rust over at {clock(hour)}, while rain stops work"
-    :worn_through(hour) => "It will rust over at {clock(hour)}, before the work is done"
-    :replaced(hour, false) => "In by {clock(hour)}. Trains can still cross"
-    :replaced(hour, true) => "In by {clock(hour)}. A train will have to wait"
+    :primer_washed_off(hour) => "Rain at {clock(hour)} will wash off the primer"
+    :paint_washed_off(hour) => "Rain at {clock(hour)} will wash off the paint"
+    :rusted_in_shower(hour) => "It will rust over at {clock(hour)}, while rain stops work"
+    :rusted_during_work(hour) => "It will rust over at {clock(hour)}, before the work is done"
+    :replaced_with_no_hold(hour) => "In by {clock(hour)}. Trains can still cross"
+    :replaced_with_hold(hour) => "In by {clock(hour)}. A train will have to wait"
     :frees_train(hour, crossing_hour, holds_later_train) => {
       later = if holds_later_train { ". A later train will have to wait" } else { "" }
       "In by {clock(hour)}. The train can cross at {clock(crossing_hour)}{later}"

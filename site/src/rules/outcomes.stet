@@ -4,29 +4,32 @@ import ./crews { Order }
 import ./game { Game }
 import ./outlook { release_hour }
 import ./outlook_promises { crosses_at, has_fresh_paint_at, played }
-import ./surface { Coat }
 import ./train_cards { departure }
 
-// How a job turns out, and at what hour. While a train is held, a replacement that's in before the
-// closing gives `frees_train` or `still_held`. Work that's lost to rust is `rusted_over` if rain
-// has stopped it, and a touch-up can also be `worn_through` while its crew is working.
+// How a job turns out, and at what hour.
 pub type Outcome =
   | scraped(hour: Int)
   | dry(hour: Int)
   | touched_up(hour: Int)
-  | washed_off(hour: Int, coat: Coat)
-  | rusted_over(hour: Int)
-  | worn_through(hour: Int)
-  | replaced(hour: Int, holds_train: Bool)
+  | primer_washed_off(shower_hour: Int)
+  | paint_washed_off(shower_hour: Int)
+  | rusted_in_shower(hour: Int)
+  | rusted_during_work(hour: Int)
+  // A replacement that's ordered while no train is held.
+  | replaced_with_no_hold(hour: Int)
+  | replaced_with_hold(hour: Int)
+  // One that's ordered during a hold.
   | frees_train(hour: Int, crossing_hour: Int, holds_later_train: Bool)
   | still_held(hour: Int, worst: Int)
+  // Any job that the bridge won't stay open for.
   | too_late(closing_hour: Int)
 
 pub fn Outcome.is_setback(self) -> Bool {
-  self is :washed_off(_, _)
-    | :rusted_over(_)
-    | :worn_through(_)
-    | :replaced(_, true)
+  self is :primer_washed_off(_)
+    | :paint_washed_off(_)
+    | :rusted_in_shower(_)
+    | :rusted_during_work(_)
+    | :replaced_with_hold(_)
     | :still_held(_, _)
     | :too_late(_)
 }
@@ -49,7 +52,13 @@ fn of_replacing(start: Game) -> Outcome {
     if game.line == :held(game.hour) { has_new_hold = true }
   }
 
-  if start.line is not :held(_) { return :replaced(game.hour, has_new_hold) }
+  if start.line is not :held(_) {
+    return if has_new_hold {
+      :replaced_with_hold(game.hour)
+    } else {
+      :replaced_with_no_hold(game.hour)
+    }
+  }
 
   match release_hour(start) {
     some(crossing_hour) => :frees_train(game.hour, crossing_hour, has_new_hold)
@@ -72,10 +81,10 @@ fn of_painting(start: Game, at: Int) -> Outcome {
     (after, hour) = (game.beams[at], game.hour)
     if after.surface.coats() < before.surface.coats() {
       return match before.surface {
-        :wet_primer(_) => :washed_off(hour - 1, :prime)
-        :wet_paint(_) => :washed_off(hour - 1, :paint)
-        _ if activity == :touching_up => :worn_through(hour)
-        else => :rusted_over(hour)
+        :wet_primer(_) => :primer_washed_off(hour - 1)
+        :wet_paint(_) => :paint_washed_off(hour - 1)
+        _ if activity == :touching_up => :rusted_during_work(hour)
+        else => :rusted_in_shower(hour)
       }
     }
 

@@ -7,8 +7,8 @@ import ./train_cards { departures }
 // hours, and wet paint in its eighth and ninth.
 test "the whole job's outlook depends on when the shower comes" {
   expect of_order(rusty_at_hour(3), 0, :all_coats) == :dry(12)
-  expect of_order(rusty_at_hour(4), 0, :all_coats) == :washed_off(12, :paint)
-  expect of_order(rusty_at_hour(9), 0, :all_coats) == :washed_off(12, :prime)
+  expect of_order(rusty_at_hour(4), 0, :all_coats) == :paint_washed_off(12)
+  expect of_order(rusty_at_hour(9), 0, :all_coats) == :primer_washed_off(12)
 }
 
 test "scraping is safe in any weather, and a refused order has no outlook" {
@@ -19,7 +19,7 @@ test "scraping is safe in any weather, and a refused order has no outlook" {
 test "bare steel can rust over while its crew waits for a shower to pass" {
   var game = sound_except("Deck 1", Beam(9000, :bare(13)))
   pass(edit game, 12)
-  expect of_order(game, 0, :prime) == :rusted_over(13)
+  expect of_order(game, 0, :prime) == :rusted_in_shower(13)
 }
 
 // Random games seldom order a touch-up in the paint's last hours, so this tries them all.
@@ -38,12 +38,14 @@ test "a touch-up on the last of the paint turns out as its outlook said, in any 
     }
   }
 
-  expect kinds.has(:touched_up(15)) and kinds.has(:rusted_over(13)) and kinds.has(:worn_through(1))
+  expect kinds.has(:touched_up(15))
+    and kinds.has(:rusted_in_shower(13))
+    and kinds.has(:rusted_during_work(1))
 }
 
 test "a replacement's outlook says whether trains can cross the gap" {
-  expect of_order(sound(), find(sound(), "Brace 5a"), :replace) == :replaced(5, false)
-  expect of_order(sound(), find(sound(), "Top 1"), :replace) == :replaced(5, true)
+  expect of_order(sound(), find(sound(), "Brace 5a"), :replace) == :replaced_with_no_hold(5)
+  expect of_order(sound(), find(sound(), "Top 1"), :replace) == :replaced_with_hold(5)
 }
 
 // Brace 5b holds the first train from hour 1, until it rusts through at hour 11.
@@ -58,12 +60,14 @@ fn held_by_slivers(hour: Int) -> Game {
 
 test "a held train may get across some hours after the beam is in" {
   game = held_by_slivers(1)
-  expect of_order(game, find(game, "Post 1"), :replace) == :frees_train(6, 11, false)
+  expect of_order(game, find(game, "Post 1"), :replace)
+    == :frees_train(hour: 6, crossing_hour: 11, holds_later_train: false)
 }
 
 test "a later train counts even if it's held only as the beam goes in" {
   game = held_by_slivers(9)
-  expect of_order(game, find(game, "Brace 6b"), :replace) == :frees_train(14, 11, true)
+  expect of_order(game, find(game, "Brace 6b"), :replace)
+    == :frees_train(hour: 14, crossing_hour: 11, holds_later_train: true)
 }
 
 fn next_crossing(take game: Game) -> Int? {
@@ -78,10 +82,11 @@ fn next_crossing(take game: Game) -> Int? {
 // Whether the beam is as foretold at the stated hour, and wasn't an hour before.
 fn comes_true(take game: Game, at: Int, outcome: Outcome) -> Bool {
   end = match outcome {
-    :washed_off(hour, _) => hour + 1
-    :scraped(hour) | :dry(hour) | :rusted_over(hour) | :replaced(hour, _) | :too_late(hour) => hour
+    :primer_washed_off(hour) | :paint_washed_off(hour) => hour + 1
+    :scraped(hour) | :dry(hour) | :touched_up(hour) | :too_late(hour) => hour
+    :rusted_in_shower(hour) | :rusted_during_work(hour) => hour
+    :replaced_with_no_hold(hour) | :replaced_with_hold(hour) => hour
     :frees_train(hour, _, _) | :still_held(hour, _) => hour
-    :touched_up(hour) | :worn_through(hour) => hour
   }
 
   (train, is_in_hold, crossing) = (game.carried, game.line is :held(_), next_crossing(copy game))
@@ -99,7 +104,8 @@ fn comes_true(take game: Game, at: Int, outcome: Outcome) -> Bool {
   has_rained = game.weather(hours_ahead: -1) == :shower
   match outcome {
     :too_late(_) => before.has_order() or was.is_wet()
-    :replaced(_, holds_train) => is_just_in and not is_in_hold and held.is_empty() != holds_train
+    :replaced_with_no_hold(_) => is_just_in and not is_in_hold and held.is_empty()
+    :replaced_with_hold(_) => is_just_in and not is_in_hold and not held.is_empty()
     :frees_train(_, hour, holds_later_train) => is_just_in
       and is_in_hold
       and crossing == hour
@@ -108,11 +114,12 @@ fn comes_true(take game: Game, at: Int, outcome: Outcome) -> Bool {
       is_just_in and is_in_hold and crossing is none and departures(game)[0].worst == worst
     :scraped(_) => was.coats() == 0 and now is :bare(_)
     :dry(_) => was.is_wet() and not now.is_wet() and now.coats() == was.coats()
-    :washed_off(_, coat) => was.is_wet() and now.coats() < was.coats() == coat.place
-    :rusted_over(_) => was != :rusty and now == :rusty and has_rained
+    :primer_washed_off(_) => was is :wet_primer(_) and now.coats() < was.coats()
+    :paint_washed_off(_) => was is :wet_paint(_) and now.coats() < was.coats()
+    :rusted_in_shower(_) => was != :rusty and now == :rusty and has_rained
     :touched_up(_) =>
       before.has_order() and now == :painted(3000) and not game.beams[at].has_order()
-    :worn_through(_) =>
+    :rusted_during_work(_) =>
       before.has_order() and was is :painted(_) and now == :rusty and not has_rained
   }
 }

@@ -2,6 +2,7 @@
 import ./beam { replacement_hours }
 import ./crews { Order }
 import ./game { Game }
+import ./lost_coats
 import ./outlook { release_hour }
 import ./outlook_promises { crosses_at, has_fresh_paint_at, played }
 import ./train_cards { departure }
@@ -79,13 +80,12 @@ fn of_painting(start: Game, at: Int) -> Outcome {
     if game.line == :closed { return :too_late(game.hour) }
 
     (after, hour) = (game.beams[at], game.hour)
-    if after.surface.coats() < before.surface.coats() {
-      return match before.surface {
-        :wet_primer(_) => :primer_washed_off(hour - 1)
-        :wet_paint(_) => :paint_washed_off(hour - 1)
-        _ if activity == :touching_up => :rusted_during_work(hour)
-        else => :rusted_in_shower(hour)
-      }
+    match lost_coats.in_hour(before, after) {
+      some(:primer_washed_off) => return :primer_washed_off(hour - 1)
+      some(:paint_washed_off) => return :paint_washed_off(hour - 1)
+      some(_) if activity == :sheltering => return :rusted_in_shower(hour)
+      some(_) => return :rusted_during_work(hour)
+      none => {}
     }
 
     if not after.has_order() and not after.surface.is_wet() {

@@ -60,7 +60,7 @@ test "painters promise nothing for after the bridge has closed" {
   tab = open_neglected(90)
   tab.press("f")
   expect read_text(tab, "#one-coat p") == "Scraped by 02:00"
-  expect read_text(tab, "#whole-job p") == "The bridge would still close at 04:00"
+  expect read_text(tab, "#fresh-paint p") == "The bridge would still close at 04:00"
   tab.press("w")
   expect read_text(tab, "li.crew-morag small") == "Scraping Brace 6a"
 }

@@ -54,7 +54,7 @@ test "rain washes off the paint when the panel said that it would" {
   tab = open_bridge()
   play_until(tab, "10:00")
   tab.click("Post 1")
-  expect read_text(tab, "#whole-job p") == "Rain at 18:00 will wash off the paint"
+  expect read_text(tab, "#fresh-paint p") == "Rain at 18:00 will wash off the paint"
   tab.click("Whole job")
   play_until(tab, "19:00")
   expect tab.is_visible("Rain washed the paint off Post 1.")

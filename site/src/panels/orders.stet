@@ -3,28 +3,33 @@
 import icons { Icon }
 import ../rules/crews { Order }
 import ../rules/outcomes { Outcome }
+import ../rules/surface { Surface }
 import ../session
 import ../words
 
 const single_coats: List<Order> = [:scrape, :prime, :paint]
 
+// Whole job and Touch up share a button, since each ends in fresh paint and no beam suits both.
+fn order_for_fresh_paint(surface: Surface) -> Order {
+  if surface.has_dry_paint() { :touch_up } else { :all_coats }
+}
+
 pub view Orders(at: Int) {
   live coats = session.current.beams[at].surface.coats()
   live next_coat = single_coats.get(@coats) else :paint
-  live has_dry_paint = session.current.beams[at].surface.has_dry_paint()
-  live whole_order: Order = if @has_dry_paint { :touch_up } else { :all_coats }
-  live whole_job = outcomes.of_order(session.current, at, @whole_order)
+  live fresh_paint_order = order_for_fresh_paint(session.current.beams[at].surface)
+  live fresh_paint = outcomes.of_order(session.current, at, @fresh_paint_order)
   live one_coat = outcomes.of_order(session.current, at, @next_coat)
   live replacement = outcomes.of_order(session.current, at, :replace)
   live frees_train = @replacement is some(:frees_train(_, _, _))
 
   <div class="orders">
     <div id="listing"><ListButton at={at} class.primary={not @frees_train}/></div>
-    <div id="whole-job">
-      <OrderButton at={at} order={@whole_order}>
+    <div id="fresh-paint">
+      <OrderButton at={at} order={@fresh_paint_order}>
         <Icon name={icons.paint_roller}/>
       </OrderButton>
-      <Prospect at={at} order={@whole_order} outcome={@whole_job}/>
+      <Prospect at={at} order={@fresh_paint_order} outcome={@fresh_paint}/>
     </div>
     <div id="one-coat">
       <div class="coats">

@@ -15,7 +15,7 @@ test "a third painting job has to wait until a crew is recalled" {
 
   tab.click("Deck 3")
   expect tab.is_disabled("Scrape")
-  expect read_text(tab, "#whole-job p") == "Both painting crews are busy"
+  expect read_text(tab, "#fresh-paint p") == "Both painting crews are busy"
   tab.click("Recall Morag's painters")
   expect not tab.is_disabled("Scrape") and tab.count(css(".cradle.aloft")) == 1
 }

@@ -7,7 +7,7 @@ import ../playing {
 with test_tabs
 
 // The button that's Touch up or Whole job, and the line under it.
-fn offer(tab: BrowserTab) -> Text { read_text(tab, "#whole-job > *") }
+fn offer(tab: BrowserTab) -> Text { read_text(tab, "#fresh-paint > *") }
 
 fn has_paint_left(tab: BrowserTab, percent: Int) -> Bool {
   read_text(tab, "#condition") == "Losing no steel. {percent}% of its paint is left."
@@ -21,7 +21,7 @@ test "a touch-up gives a beam all of its paint in three hours, with or without r
   tab = open_bridge()
   pick(tab, "Deck 4")
   expect offer(tab) == "Touch up | Touched up by 09:00" and not tab.is_visible("Whole job")
-  expect has_paint_left(tab, 15) and tab.count(css("#whole-job .success")) == 1
+  expect has_paint_left(tab, 15) and tab.count(css("#fresh-paint .success")) == 1
   tab.click("Touch up")
   working = "Touching up Deck 4 · free at 09:00"
   expect morag(tab) == working
@@ -137,7 +137,7 @@ test "Touch up warns if the bridge will close first" {
   tab = open_neglected(92)
   pick(tab, "Top 9")
   expect offer(tab) == "Touch up | The bridge would still close at 04:00"
-  expect tab.count(css("#whole-job .warning")) == 1
+  expect tab.count(css("#fresh-paint .warning")) == 1
 }
 
 test "Touch up warns if the paint will wear through first, and then it does" {
@@ -147,7 +147,7 @@ test "Touch up warns if the paint will wear through first, and then it does" {
   )
   tab = open_neglected(hour)
   pick(tab, beam)
-  expect read_text(tab, "#whole-job .warning") == "It will rust over at {time}, {reason}"
+  expect read_text(tab, "#fresh-paint .warning") == "It will rust over at {time}, {reason}"
   tab.click("Touch up")
   expect morag(tab) == "Touching up {beam} · free at {time}"
   play_until(tab, time)

@@ -1,6 +1,6 @@
 // Where the tags and the work list's marks go in the picture. A `scale` of 1 is their usual size,
 // and they're drawn larger in a small picture.
-import ../rules/frame { Frame, Point }
+import ../rules/frame { Frame, Kind, Point }
 import ./layout
 
 pub const tag_width = 46.0
@@ -10,24 +10,32 @@ pub const mark_width = 20.0
 // Up to this scale, no mark covers another, whichever beams are listed.
 pub fn mark_scale(scale: F64) -> F64 { min(scale, 2.8) }
 
+// How far along a beam its mark is, as a share of its length. Braces cross at their
+// middles, so theirs are low, and the upright beams' are high to keep clear of those.
+table mark_share(kind: Kind) -> F64 {
+  :deck or :top    => 0.5
+  :brace or :strut => 0.26
+  :post or :leg    => 0.74
+}
+
+// The deck's marks hang this many of their widths under it, clear of the braces'.
+const deck_mark_drop = 0.45
+
+// The posts' stay at least this many widths above it, so that they're over the braces'. That takes
+// a large one to the top of a short post.
+const least_post_mark_rise = 1.9
+
 pub fn of_mark(frame: Frame, at: Int, scale: F64) -> Point {
-  member = frame.members[at]
-  (from, to) = (frame.joints[member.from].at, frame.joints[member.to].at)
-
-  // The deck's marks hang under it, clear of the braces'.
-  if from.y == 0.0 and to.y == 0.0 {
-    middle = layout.along(frame, at, 0.5)
-    return Point { ..middle, y: middle.y + 0.45 * mark_width * mark_scale(scale) }
+  kind = frame.members[at].kind
+  spot = layout.along(frame, at, mark_share(kind))
+  match kind {
+    :deck => Point { ..spot, y: spot.y + deck_mark_drop * mark_width * mark_scale(scale) }
+    :post => {
+      lowest = layout.deck_y - least_post_mark_rise * mark_width * mark_scale(scale)
+      Point { ..spot, y: min(spot.y, lowest) }
+    }
+    :top | :brace | :leg | :strut => spot
   }
-
-  // The posts' stay above them, though that takes a large one to the top of a short post.
-  if from.x == to.x and from.y == 0.0 {
-    spot = layout.along(frame, at, 0.74)
-    return Point { ..spot, y: min(spot.y, layout.deck_y - 1.9 * mark_width * mark_scale(scale)) }
-  }
-
-  share = if from.x == to.x { 0.74 } else if member.is_brace or from.y < 0.0 { 0.26 } else { 0.5 }
-  layout.along(frame, at, share)
 }
 
 data Patch { middle: Point, width: F64, height: F64 }
@@ -39,7 +47,7 @@ fn Patch.overlaps(self, other: Patch) -> Bool {
 
 // A tag's usual spot comes first. Braces cross at their middles, so theirs is lower down.
 fn choices(frame: Frame, at: Int, is_listed: Bool, scale: F64) -> List<Point> {
-  shares = if frame.members[at].is_brace { [0.28, 0.72, 0.5] } else { [0.55, 0.2, 0.8] }
+  shares = if frame.members[at].kind == :brace { [0.28, 0.72, 0.5] } else { [0.55, 0.2, 0.8] }
   along = shares.map(share => layout.along(frame, at, share))
   if not is_listed { return along }
 

@@ -17,7 +17,8 @@ test "at their usual size, all the tags show, and with no list they're in their 
   all = every_beam(frame)
   expect of_tags(frame, all, all[..12], 1.0).size == all.size
   for at, spot in of_tags(frame, all, [], 1.0) {
-    expect spot == layout.along(frame, at, if frame.members[at].is_brace { 0.28 } else { 0.55 })
+    expect spot
+      == layout.along(frame, at, if frame.members[at].kind == :brace { 0.28 } else { 0.55 })
   }
 }
 

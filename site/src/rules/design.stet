@@ -104,15 +104,15 @@ fn truss_members() -> List<Member> {
   var members = List<Member>()
   for east in 1..=panels {
     west = east - 1
-    members.push(Member { name: "Deck {east}", from: west, to: east })
+    members.push(Member { name: "Deck {east}", kind: :deck, from: west, to: east })
     if 1 < east < panels {
-      members.push(Member { name: "Brace {east}a", from: west, to: top(east), is_brace: true })
-      members.push(Member { name: "Brace {east}b", from: east, to: top(west), is_brace: true })
+      members.push(Member { name: "Brace {east}a", kind: :brace, from: west, to: top(east) })
+      members.push(Member { name: "Brace {east}b", kind: :brace, from: east, to: top(west) })
     }
 
-    members.push(Member { name: "Top {east}", from: top(west), to: top(east) })
+    members.push(Member { name: "Top {east}", kind: :top, from: top(west), to: top(east) })
     if east < panels {
-      members.push(Member { name: "Post {east}", from: east, to: top(east) })
+      members.push(Member { name: "Post {east}", kind: :post, from: east, to: top(east) })
     }
   }
 
@@ -122,9 +122,9 @@ fn truss_members() -> List<Member> {
 fn add_pier(edit frame: Frame, under: Int) {
   foot = frame.joints.size
   frame.joints.push(Joint { at: above(under, -pier_depth), support: :roller })
-  frame.members.push(Member { name: "Strut {under}", from: foot, to: under - 1 })
-  frame.members.push(Member { name: "Leg {under}", from: foot, to: under })
-  frame.members.push(Member { name: "Strut {under + 1}", from: foot, to: under + 1 })
+  frame.members.push(Member { name: "Strut {under}", kind: :strut, from: foot, to: under - 1 })
+  frame.members.push(Member { name: "Leg {under}", kind: :leg, from: foot, to: under })
+  frame.members.push(Member { name: "Strut {under + 1}", kind: :strut, from: foot, to: under + 1 })
 }
 
 // Sizes each member so that the train uses from a fifth to three fifths of its strength. Resizing

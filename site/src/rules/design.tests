@@ -14,3 +14,9 @@ test "a new bridge carries its first coal train with room to spare" (seed: Seed)
     expect peak * 100 <= design.strengths[i] * 70
   }
 }
+
+test "each member is named for its kind" (seed: Seed) {
+  for member in Design(seed).frame.members {
+    expect member.name.lower_ascii().starts_with("{member.kind.name} ")
+  }
+}

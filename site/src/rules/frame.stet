@@ -8,8 +8,12 @@ pub type Support = free | roller | pin
 
 pub data Joint { at: Point, support: Support = :free }
 
+// Posts stand on the deck, and braces cross between them. Below it, each pier has an upright leg
+// and two leaning struts.
+pub type Kind = deck | top | post | brace | leg | strut
+
 // `from` and `to` are positions in the list of joints.
-pub data Member { name: Text, from: Int, to: Int, is_brace: Bool = false }
+pub data Member { name: Text, kind: Kind, from: Int, to: Int }
 
 // The first `deck_joints` joints carry the track, from west to east.
 pub data Frame { joints: List<Joint>, members: List<Member>, deck_joints: Size }

@@ -12,11 +12,11 @@ const king_post = Frame {
     Joint { at: Point { x: 4.0, y: 3.0 } },
   ],
   members: [
-    Member { name: "West deck", from: 0, to: 1 },
-    Member { name: "East deck", from: 1, to: 2 },
-    Member { name: "West rafter", from: 0, to: 3 },
-    Member { name: "East rafter", from: 3, to: 2 },
-    Member { name: "Post", from: 1, to: 3 },
+    Member { name: "West deck", kind: :deck, from: 0, to: 1 },
+    Member { name: "East deck", kind: :deck, from: 1, to: 2 },
+    Member { name: "West rafter", kind: :top, from: 0, to: 3 },
+    Member { name: "East rafter", kind: :top, from: 3, to: 2 },
+    Member { name: "Post", kind: :post, from: 1, to: 3 },
   ],
   deck_joints: 3,
 }

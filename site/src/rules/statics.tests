@@ -13,9 +13,9 @@ const hanger = Frame {
     Joint { at: Point { x: 3.0, y: 4.0 }, support: :pin },
   ],
   members: [
-    Member { name: "West", from: 0, to: 1 },
-    Member { name: "Middle", from: 2, to: 0 },
-    Member { name: "East", from: 0, to: 3 },
+    Member { name: "West", kind: :brace, from: 0, to: 1 },
+    Member { name: "Middle", kind: :post, from: 2, to: 0 },
+    Member { name: "East", kind: :brace, from: 0, to: 3 },
   ],
   deck_joints: 1,
 }

@@ -24,7 +24,11 @@ pub view Tags(scale: F64) {
     .sorted_by(at => -session.loads[at].percent)
   live placed = spots.of_tags(@frame, @wanted, session.work_list, scale)
 
-  <g aria-hidden="true">
+  <g
+    aria-hidden="true"
+    style.--tag-text-height="{spots.tag_text_height}px"
+    style.--mark-text-height="{spots.mark_text_height}px"
+  >
     for at, load in session.loads key at {
       spot = @placed.get(at) else continue
       if has_load_tag(at) {

@@ -21,7 +21,7 @@ pub var pauses_for_crews = false
 var is_paused = true
 
 pub live is_running = not @is_paused and not session.is_closed
-pub live has_begun = session.current.hour > 0 or @progress > 0.0
+pub live has_begun = session.play.game.hour > 0 or @progress > 0.0
 
 pub fn toggle_pause() { @is_paused = not @is_paused }
 
@@ -50,17 +50,17 @@ task keep_time {
 }
 
 fn pass_seconds(seconds: F64) {
-  is_crossing = session.current.line == :crossing
+  is_crossing = session.play.game.line == :crossing
   @progress += seconds / (if is_crossing { seconds_per_crossing } else { seconds_per_hour })
   if @progress >= 1.0 { finish_hour() }
 }
 
 fn finish_hour() {
-  before = copy session.current
+  before = copy session.play.game
   @progress = 0.0
   session.advance()
 
-  after = session.current
+  after = session.play.game
   for setback in news.setbacks(before, after) { toasts.show(setback, kind: :warning) }
 
   if @pauses_for_crews and news.has_crew_finished(before, after) { pause() }

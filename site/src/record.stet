@@ -10,7 +10,7 @@ live slot = storage.slot("record", Record {})
 
 pub live best = @slot.value
 
-live score = Record { trains: session.current.carried, bridge: session.current.design.name }
+live score = Record { trains: session.play.game.carried, bridge: session.play.game.design.name }
 
 // If the record couldn't be saved last time, any offer tries again.
 pub fn offer_score() {

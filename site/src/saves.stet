@@ -69,14 +69,14 @@ pub fn keep_fresh_start(journal: Journal, previous: Journal) {
   @slot.change(journals => shelf.put(edit journals, journal, previous))
 }
 
-live saved_here = shelf.find(@slot.value, session.journal.seed)
+live saved_here = shelf.find(@slot.value, session.play.journal.seed)
 
 // If another tab plays this bridge or starts it again, this one stops and keeps up.
 task follow_other_tabs {
   restart on @saved_here
 
   saved = @saved_here else return
-  if session.journal.includes(saved) { return }
+  if session.play.journal.includes(saved) { return }
 
   session.take_up(Playthrough.of(saved) else return)
 }

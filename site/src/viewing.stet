@@ -12,12 +12,12 @@ pub table Lens | label: Str {
 pub var lens = Lens.paintwork
 pub var selected: Int? = none
 
-pub live handover = @selected.map(at => survey.handover(session.current, at))
+pub live handover = @selected.map(at => survey.handover(session.play.game, at))
 
 pub fn set_lens(chosen: Lens) { @lens = chosen }
 
 pub fn select(at: Int) { @selected = at }
 
-pub fn select_urgent() { @selected = survey.most_urgent(session.current) }
+pub fn select_urgent() { @selected = survey.most_urgent(session.play.game) }
 
 pub fn deselect() { @selected = none }

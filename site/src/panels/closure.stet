@@ -7,7 +7,7 @@ import ../words
 import ./beam_link { BeamLink }
 
 pub view Closure() {
-  live game = session.current
+  live game = session.play.game
   live last = train_cards.departures(@game)[0]
   live gap = @game.beams.find_where(beam => beam.is_cut_out())
 

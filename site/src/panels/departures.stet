@@ -6,7 +6,7 @@ import ../words
 import ./beam_link { BeamLink }
 
 pub view Departures() {
-  live coming = train_cards.departures(session.current)
+  live coming = train_cards.departures(session.play.game)
 
   <ol class="departures" aria-label="Coming trains">
     for place, departure in @coming key place {
@@ -20,7 +20,7 @@ pub view Departures() {
 }
 
 view Ticket(departure: Departure, is_next: Bool, is_behind_hold: Bool) {
-  live verdict = match session.current.line {
+  live verdict = match session.play.game.line {
     :closed => "Canceled"
     :crossing if is_next => "Crossing"
     :held(_) if is_next => "Held"

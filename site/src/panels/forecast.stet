@@ -32,7 +32,7 @@ pub view WeatherKey() {
 }
 
 pub view Forecast() {
-  live game = session.current
+  live game = session.play.game
 
   <ol class="panel forecast" aria-label="Forecast">
     for ahead in 0..hours_shown {

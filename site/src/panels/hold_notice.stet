@@ -10,7 +10,7 @@ import ./beam_link { BeamLink }
 const most_named = 3
 
 pub view HoldNotice() {
-  live game = session.current
+  live game = session.play.game
   live overloaded = @game.overloaded()
 
   :held(since) = @game.line else return

@@ -41,7 +41,7 @@ view Briefing() {
 }
 
 view Report(at: Int) {
-  live game = session.current
+  live game = session.play.game
   live beam = @game.beams[at]
   live load = session.loads[at]
   live look = girder.look_of(@beam)

@@ -8,7 +8,7 @@ import ../words
 import ./handbook { Handbook }
 
 pub view Masthead() {
-  live game = session.current
+  live game = session.play.game
 
   <header class="masthead">
     <hgroup>

@@ -15,12 +15,12 @@ fn order_for_fresh_paint(surface: Surface) -> Order {
 }
 
 pub view Orders(at: Int) {
-  live coats = session.current.beams[at].surface.coats()
+  live coats = session.play.game.beams[at].surface.coats()
   live next_coat = single_coats.get(@coats) else :paint
-  live fresh_paint_order = order_for_fresh_paint(session.current.beams[at].surface)
-  live fresh_paint = outcomes.of_order(session.current, at, @fresh_paint_order)
-  live one_coat = outcomes.of_order(session.current, at, @next_coat)
-  live replacement = outcomes.of_order(session.current, at, :replace)
+  live fresh_paint_order = order_for_fresh_paint(session.play.game.beams[at].surface)
+  live fresh_paint = outcomes.of_order(session.play.game, at, @fresh_paint_order)
+  live one_coat = outcomes.of_order(session.play.game, at, @next_coat)
+  live replacement = outcomes.of_order(session.play.game, at, :replace)
   live frees_train = @replacement is some(:frees_train(_, _, _))
 
   <div class="orders">
@@ -52,7 +52,7 @@ pub view Orders(at: Int) {
 
 view ListButton(at: Int, ...button) {
   live is_listed = session.work_list.has(at)
-  live refusal = session.current.refusal_to_add(at)
+  live refusal = session.play.game.refusal_to_add(at)
 
   <button
     disabled={not @is_listed and @refusal is not none}
@@ -67,7 +67,7 @@ view ListButton(at: Int, ...button) {
 
 view OrderButton(at: Int, order: Order, children: view(), ...button) {
   <button
-    disabled={session.current.refusal(at, order) is not none}
+    disabled={session.play.game.refusal(at, order) is not none}
     on.click={session.make_move(at, :send(order))}
     ...
   >
@@ -77,7 +77,7 @@ view OrderButton(at: Int, order: Order, children: view(), ...button) {
 }
 
 view Prospect(at: Int, order: Order, outcome: Outcome?) {
-  live game = session.current
+  live game = session.play.game
 
   if @game.refusal(at, order) is some(reason) {
     // A crew on the beam stops every order, so only the last line says so.

@@ -23,7 +23,7 @@ data Row {
 Row is fields.Fields
 
 fn row_for(at: Int) -> Row {
-  beam = session.current.beams[at]
+  beam = session.play.game.beams[at]
   look = girder.look_of(beam)
   paint = if look == :paint and beam.surface is :painted(life) {
     some(paint_percent(life))
@@ -33,20 +33,20 @@ fn row_for(at: Int) -> Row {
 
   Row {
     at,
-    name: session.current.name_of(at),
+    name: session.play.game.name_of(at),
     look,
     paint,
     // Wet paint is as good as new.
     surface_key: "{Int(look)} {(paint else 100).zero_pad(3)}",
     steel: beam.steel_percent(),
-    daily_loss: beam.daily_loss(session.current.design.exposures[at]),
+    daily_loss: beam.daily_loss(session.play.game.design.exposures[at]),
     load: session.loads[at].percent,
   }
 }
 
 pub view Register() {
   var query = data_table.Query { page_size: 10 }
-  live rows = session.current.positions().map(row_for)
+  live rows = session.play.game.positions().map(row_for)
   live columns = [
     column("name", "Beam"),
     column("surface_key", "Surface"),

@@ -8,8 +8,8 @@ import ../words
 import ./beam_link { BeamLink }
 
 pub view Roster() {
-  live spares = session.current.spares.with_noun("spare beam", "spare beams")
-  live to_go = trains_per_spare - session.current.carried % trains_per_spare
+  live spares = session.play.game.spares.with_noun("spare beam", "spare beams")
+  live to_go = trains_per_spare - session.play.game.carried % trains_per_spare
 
   <section class="panel roster" aria-label="Crews">
     <ul>
@@ -31,7 +31,7 @@ pub view Roster() {
 }
 
 view CrewRow(crew: Crew) {
-  live game = session.current
+  live game = session.play.game
 
   <li class="crew-{crew.name}">
     <strong>{crew.title()}</strong>

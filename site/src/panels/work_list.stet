@@ -24,7 +24,7 @@ pub view WorkList() {
         class="rows"
         items={session.work_list}
         id={at => at}
-        name={at => session.current.name_of(at)}
+        name={at => session.play.game.name_of(at)}
         label="Listed beams"
         on.move={session.make_move(value.id, :move_in_list(value.to.index))}
       >
@@ -35,7 +35,7 @@ pub view WorkList() {
 }
 
 view Row(at: Int) {
-  live game = session.current
+  live game = session.play.game
   live name = @game.name_of(at)
   live look = girder.look_of(@game.beams[at])
   live load = session.loads[at].percent

@@ -7,7 +7,7 @@ import ./girder { Girder }
 import ./layout
 import ./motion
 
-live plan = session.current.design
+live plan = session.play.game.design
 
 pub view Steelwork() {
   for at in 0..@plan.frame.members.size { <Member at={at}/> }
@@ -21,7 +21,7 @@ view Member(at: Int) {
 
   <g
     class="member {tint(at)}"
-    class.missing={session.current.beams[at].steel == 0}
+    class.missing={session.play.game.beams[at].steel == 0}
     style.--glow="{glow(at)}%"
     role="button"
     tabindex="0"
@@ -33,7 +33,7 @@ view Member(at: Int) {
     on.keydown.space.prevent={viewing.select(at)}
   >
     <rect class="halo" y={-@width / 2.0 - 7.0} width={@length} height={@width + 14.0} rx="10"/>
-    <Girder beam={session.current.beams[at]} length={@length} full_width={@width} pattern={at}/>
+    <Girder beam={session.play.game.beams[at]} length={@length} full_width={@width} pattern={at}/>
   </g>
 }
 
@@ -49,7 +49,7 @@ fn tint(at: Int) -> HtmlName {
 fn glow(at: Int) -> Int {
   if viewing.lens != :forces { return 100 }
 
-  share = motion.forces[at].abs() / F64(max(1, session.current.strengths[at]))
+  share = motion.forces[at].abs() / F64(max(1, session.play.game.strengths[at]))
   (125.0 * share.sqrt()).to_int_clamped(0, 100)
 }
 

@@ -15,12 +15,12 @@ const stop_x = 112.0
 // The true sag is a few centimeters, which wouldn't show.
 const exaggeration = 22.0
 
-live frame = session.current.design.frame
-live solver = Solver(@frame, session.current.strengths)
-pub live train = session.current.train()
+live frame = session.play.game.design.frame
+live solver = Solver(@frame, session.play.game.strengths)
+pub live train = session.play.game.train()
 
 // Where the middle of the engine is, if the train is in sight.
-pub live engine_x = engine_position(session.current, @train.vehicles.size, clock.progress)
+pub live engine_x = engine_position(session.play.game, @train.vehicles.size, clock.progress)
 
 live step = ((@engine_x else 0.0) - layout.west_end) / vehicle_length
 live movements = @solver.movements(loading.train_loads(@frame, @train, @step))

@@ -64,7 +64,7 @@ view Car(service: Service) {
 pub view Signal() {
   <g
     class="signal"
-    class.clear={session.current.line == :crossing}
+    class.clear={session.play.game.line == :crossing}
     transform="translate({layout.west_end - 32.0} {layout.deck_y - 4.0})"
   >
     <path class="mast" d="M-2.5 0 V-92 L0 -100 L2.5 -92 V0Z"/>

@@ -11,8 +11,8 @@ import ./tags
 import ./workers
 
 pub view Scene(tag_scale: F64) {
-  live light = sky.light_at(words.hour_of_day(session.current.hour))
-  live weather = session.current.weather()
+  live light = sky.light_at(words.hour_of_day(session.play.game.hour))
+  live weather = session.play.game.weather()
 
   <svg
     class="scene {@light.name} {@weather.name} lens-{viewing.lens.name}"
@@ -21,10 +21,10 @@ pub view Scene(tag_scale: F64) {
     aria-label="The bridge"
   >
     <scenery.Backdrop><sky.Heavens/></scenery.Backdrop>
-    <scenery.Masonry frame={session.current.design.frame}/>
+    <scenery.Masonry frame={session.play.game.design.frame}/>
     <railway.Signal/>
     <railway.Train/>
-    <bridge.Steelwork key={session.current.design.seed}/>
+    <bridge.Steelwork key={session.play.game.design.seed}/>
     <scenery.Sea><workers.Crews/></scenery.Sea>
     <sky.Spray/>
     if @weather == :shower { <sky.Rain/> }

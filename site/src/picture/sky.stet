@@ -29,7 +29,7 @@ const raindrops = scatter(2, 60, 140, "l-5 18")
 const spray_sheets: List<Text> = [3, 4, 5].map(seed => scatter(seed, 70, 50, "h0"))
 
 pub view Heavens() {
-  live time = F64(words.hour_of_day(session.current.hour)) + clock.progress
+  live time = F64(words.hour_of_day(session.play.game.hour)) + clock.progress
 
   <g class="heavens">
     <path class="stars" d={stars}/>

@@ -18,8 +18,8 @@ fn has_load_tag(at: Int) -> Bool {
 }
 
 pub view Tags(scale: F64) {
-  live frame = session.current.design.frame
-  live wanted = session.current.positions()
+  live frame = session.play.game.design.frame
+  live wanted = session.play.game.positions()
     .filter(at => has_load_tag(at) or viewing.handover?.extra_force_on(at) is not none)
     .sorted_by(at => -session.loads[at].percent)
   live placed = spots.of_tags(@frame, @wanted, session.work_list, scale)

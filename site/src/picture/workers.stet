@@ -16,10 +16,10 @@ pub view Crews() {
 }
 
 view Cradle(crew: Crew) {
-  live at = session.current.place_of(crew)
+  live at = session.play.game.place_of(crew)
   live spot = @at.map(under_beam)
     else Point { ..mooring, x: mooring.x + 52.0 * F64(Int(crew)) - 58.0 }
-  live is_working = @at is some(at) and session.current.activity(at)?.is_work == true
+  live is_working = @at is some(at) and session.play.game.activity(at)?.is_work == true
 
   <g
     class="cradle {crew.trade.name} crew-{crew.name}"
@@ -35,7 +35,7 @@ view Cradle(crew: Crew) {
 }
 
 fn under_beam(at: Int) -> Point {
-  hook = layout.along(session.current.design.frame, at, 0.5)
+  hook = layout.along(session.play.game.design.frame, at, 0.5)
   Point { ..hook, y: hook.y + 44.0 }
 }
 

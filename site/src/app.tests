@@ -1,7 +1,33 @@
-import test_tabs { css, wait }
-import ./playing { open_bridge, open_neglected, play_until, read_text }
+import test_tabs { becomes_true, css, wait }
+import ./playing { open_bridge, open_neglected, play_until, read_text, rows }
 
 with test_tabs
+
+test "the first game in README.md goes as it says" {
+  set_time_limit(300s)
+  tab = open_bridge()
+  tab.click("Find the hardest-worked rust")
+  expect read_text(tab, ".inspector h2, #steel strong") == "Top 8 | 66%"
+  tab.click("Add to list")
+  expect rows(tab) == ["Top 8: Dry by day 1, 15:00"]
+  expect read_text(tab, ".crew-morag small") == "Scraping Top 8 · free at 08:00"
+
+  tab.click("Start")
+  expect becomes_true(30s, () => read_text(tab, "#clock") == "15:00")
+  expect read_text(tab, "#condition") == "Losing no steel. 100% of its paint is left."
+  expect rows(tab).is_empty() and read_text(tab, "#carried") == "3"
+
+  tab.click("3×")
+  expect becomes_true(90s, () => read_text(tab, ".play") == "Resume")
+  expect read_text(tab, "#day, #clock") == "Day 4 | 16:00"
+  expect read_text(tab, ".hold-notice").starts_with("Coal train held. It would overload Brace 6a.")
+  tab.click(css(".hold-notice button"))
+  expect read_text(tab, "#replacement p") == "In by 21:00. The train can cross at 21:00"
+  tab.click("Replace")
+  tab.click("Resume")
+  expect becomes_true(10s, () => read_text(tab, "#carried") == "28")
+  expect read_text(tab, "#clock") == "22:00"
+}
 
 test "the page draws every beam and pier of the bridge that its address names" {
   cantilever = open_bridge()
